@@ -1,0 +1,28 @@
+# Notes
+
+## Open questions about the spec
+- **What does picking a sold-out value do?** The spec doesn't say. The pick is accepted and the
+  outcome is sold out, so that a shop can offer "tell me when it's back". The other picks stay if
+  the value exists together with them.
+- **May a repair end on something that's sold out, if that changes fewer picks?** We say no. A
+  conflict is repaired with the fewest changes that reach an available combination. A value that's
+  available nowhere is labeled sold out, since changing another choice wouldn't help.
+- **How is a tie settled when each repair gives up several picks?** The newest pick that the repairs
+  disagree on is kept. So of four picks, the second and third go rather than the first and fourth.
+- **Is an automatic choice a "choice" that a click has to change?** We say no. Only what the person
+  picked can cause a conflict, or counts toward the fewest changes.
+- **Is a sold-out value a "possibility"?** Only when the picks lead to nothing that's available. So
+  a row with one available value and one that's sold out is filled in.
+
+## Rules that must always hold
+1. A value labeled compatible leads to something that I can get, and costs me none of my picks in
+   other rows.
+2. Nothing that I could get with my picks is labeled sold out or conflicting.
+3. The value that I click is picked, and I lose as few of my other picks as possible.
+4. In a tie, I lose older picks and keep newer ones.
+5. A row is filled in for me exactly while it has only one possibility.
+6. The item that I end up with is the one that the rows show, and is called available only if it is.
+7. A click does what its preview said.
+
+## Other rules
+- Names, values and items are compared exactly, so "Red" and "red" are different values.
