@@ -7,8 +7,20 @@ pub data Row { name: Text, values: List<Text> }
 // name for it, such as a SKU or a URL, and several combinations may share one.
 pub data Combination { item: Text, values: List<Text>, is_available: Bool = true }
 
+// A combination as the picker keeps it, so that filtering and grouping don't copy its text.
+pub type Listing = Frozen<Combination>
+
 // A value in a row, by name.
 pub data Choice { row: Text, value: Text }
+
+// A value that a person picked, in the row at this position. Lists of picks run oldest to newest.
+pub data Pick { row: Size, value: Text }
+
+pub fn Pick.is_in(self, listing: Listing) -> Bool {
+  claim result == (@row < listing.values.size and listing.values[@row] == @value)
+
+  listing.values.get(@row) == @value
+}
 
 // Why a catalog was refused. A number is a position in the list of combinations, from 0.
 pub type CatalogError =
