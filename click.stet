@@ -1,0 +1,112 @@
+// Decides how a value is labeled, and which picks are left after a click on it.
+
+import ./catalog { Listing, Pick }
+import ./repair { closest, is_as_close }
+import ./selection { matches, prefer_available }
+
+// What a value means together with the picks in the other rows:
+// - `compatible`: they lead to an available combination.
+// - `sold_out`: they only lead to combinations that aren't available, or nothing with this value
+//   is.
+// - `conflict`: they don't exist together, but the value is available if some pick is given up.
+pub type Label = compatible | sold_out | conflict
+
+pub data Click { label: Label, picks: List<Pick> }
+
+// `offers` are the listings that have the clicked value.
+pub fn click(offers: [Listing], picks: [Pick], clicked: Pick) -> Click {
+  require not offers.is_empty()
+  proved require every offer in offers { clicked.is_in(offer) }
+
+  claim is_right_label(result.label, offers, picks, clicked)
+  claim is_right_repair(result.picks, offers, picks, clicked)
+
+  others = picks.filter(pick => pick.row != clicked.row)
+  if offers.any(offer => offer.is_available and matches(offer, others)) {
+    return Click { label: :compatible, picks: others + [clicked] }
+  }
+
+  if offers.any(offer => matches(offer, others)) {
+    return Click { label: :sold_out, picks: others + [clicked] }
+  }
+
+  target = closest(prefer_available(offers), others)
+  prove offers.has(target)
+  prove others == in_other_rows(picks, clicked.row)
+  prove is_target(target, offers, clicked)
+  prove every rival in offers {
+    if is_target(rival, offers, clicked) { prefer_available(offers).has(rival) }
+  }
+
+  prove is_best_target(target, offers, others, clicked)
+  prove others.filter(pick => pick.is_in(target)) == kept_by(target, others)
+  Click {
+    label: if target.is_available { :conflict } else { :sold_out },
+    picks: others.filter(pick => pick.is_in(target)) + [clicked],
+  }
+}
+
+// The claims are written in terms of these definitions, which are never compiled.
+
+pub spec fn in_other_rows(picks: [Pick], row: Size) -> [Pick] {
+  picks.filter(pick => pick.row != row)
+}
+
+pub spec fn exists_with(listings: [Listing], others: [Pick], clicked: Pick) -> Bool {
+  any listing in listings { clicked.is_in(listing) and matches(listing, others) }
+}
+
+pub spec fn is_available_anywhere(listings: [Listing], clicked: Pick) -> Bool {
+  any listing in listings { clicked.is_in(listing) and listing.is_available }
+}
+
+pub spec fn is_right_label(
+  label: Label,
+  listings: [Listing],
+  picks: [Pick],
+  clicked: Pick,
+) -> Bool {
+  others = in_other_rows(picks, clicked.row)
+  is_compatible = any listing in listings {
+    clicked.is_in(listing) and matches(listing, others) and listing.is_available
+  }
+
+  is_conflict =
+    not exists_with(listings, others, clicked) and is_available_anywhere(listings, clicked)
+  (label == :compatible) == is_compatible and (label == :conflict) == is_conflict
+}
+
+// A repair only aims for something that's sold out if the value isn't available anywhere.
+pub spec fn is_target(listing: Listing, listings: [Listing], clicked: Pick) -> Bool {
+  clicked.is_in(listing) and (listing.is_available or not is_available_anywhere(listings, clicked))
+}
+
+// The click becomes the newest pick. The other rows keep their picks if those exist with it, and
+// otherwise keep the ones of the closest target, in the same order.
+pub spec fn is_right_repair(
+  after: [Pick],
+  listings: [Listing],
+  picks: [Pick],
+  clicked: Pick,
+) -> Bool {
+  others = in_other_rows(picks, clicked.row)
+  if exists_with(listings, others, clicked) { return after == others + [clicked] }
+  any best in listings {
+    is_best_target(best, listings, others, clicked) and after == kept_by(best, others) + [clicked]
+  }
+}
+
+pub spec fn is_best_target(
+  best: Listing,
+  listings: [Listing],
+  others: [Pick],
+  clicked: Pick,
+) -> Bool {
+  is_target(best, listings, clicked) and every rival in listings {
+    if is_target(rival, listings, clicked) { is_as_close(best, rival, others) }
+  }
+}
+
+pub spec fn kept_by(target: Listing, picks: [Pick]) -> [Pick] {
+  picks.filter(pick => pick.is_in(target))
+}
