@@ -2,7 +2,7 @@
 
 import ./catalog { Listing, Pick }
 import ./repair { closest, is_as_close }
-import ./selection { matches, prefer_available }
+import ./selection { has_all, matches, prefer_available }
 
 // What a value means together with the picks in the other rows:
 // - `compatible`: they lead to an available combination.
@@ -53,7 +53,7 @@ pub spec fn in_other_rows(picks: [Pick], row: Size) -> [Pick] {
 }
 
 pub spec fn exists_with(listings: [Listing], others: [Pick], clicked: Pick) -> Bool {
-  any listing in listings { clicked.is_in(listing) and matches(listing, others) }
+  any listing in listings { clicked.is_in(listing) and has_all(listing, others) }
 }
 
 pub spec fn is_available_anywhere(listings: [Listing], clicked: Pick) -> Bool {
@@ -68,7 +68,7 @@ pub spec fn is_right_label(
 ) -> Bool {
   others = in_other_rows(picks, clicked.row)
   is_compatible = any listing in listings {
-    clicked.is_in(listing) and matches(listing, others) and listing.is_available
+    clicked.is_in(listing) and has_all(listing, others) and listing.is_available
   }
 
   is_conflict =
@@ -109,4 +109,33 @@ pub spec fn is_best_target(
 
 pub spec fn kept_by(target: Listing, picks: [Pick]) -> [Pick] {
   picks.filter(pick => pick.is_in(target))
+}
+
+// The listings that lack the clicked value make no difference, so a caller can leave them out.
+pub proof fn offers_are_enough(
+  listings: [Listing],
+  offers: [Listing],
+  picks: [Pick],
+  clicked: Pick,
+  answer: Click,
+) {
+  require every offer in offers { listings.has(offer) }
+  require every listing in listings {
+    if clicked.is_in(listing) { offers.has(listing) }
+  }
+
+  require is_right_label(answer.label, offers, picks, clicked)
+  require is_right_repair(answer.picks, offers, picks, clicked)
+
+  claim is_right_label(answer.label, listings, picks, clicked)
+  claim is_right_repair(answer.picks, listings, picks, clicked)
+
+  others = in_other_rows(picks, clicked.row)
+  prove exists_with(listings, others, clicked) == exists_with(offers, others, clicked)
+  prove is_available_anywhere(listings, clicked) == is_available_anywhere(offers, clicked)
+  prove every best in offers {
+    if is_best_target(best, offers, others, clicked) {
+      is_best_target(best, listings, others, clicked)
+    }
+  }
 }

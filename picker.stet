@@ -2,3 +2,92 @@
 // combinations that really exist.
 
 pub module
+
+import ./catalog { Listing, Pick }
+import ./click { is_right_repair }
+import ./selection { has_all, is_right_outcome }
+
+pub type Row = catalog.Row
+pub type Combination = catalog.Combination
+pub type Choice = catalog.Choice
+pub type CatalogError = catalog.CatalogError
+pub type Outcome = selection.Outcome
+
+// A name that the catalog doesn't have. A value that's in no combination counts as one.
+pub type NotFound = row(Text) | value(Choice)
+
+NotFound is Shown {
+  fn text(self) -> Text {
+    match self {
+      :row(name) => "no row is named \"{name}\""
+      :value(choice) => "no combination has \"{choice.value}\" in the row \"{choice.row}\""
+    }
+  }
+}
+
+// A catalog, and one person's picks from it. A copy shares the combinations, and picks on its own.
+pub type Picker { rows: List<Row>, listings: List<Listing>, picked: List<Pick> }
+  claim every listing in @listings { listing.values.size == @rows.size }
+  // A row has at most one pick, and the picks always exist together.
+  claim every row: Size { @picked.count(pick => pick.row == row) <= 1 }
+  claim @picked.is_empty() or any listing in @listings { has_all(listing, @picked) }
+
+// Starts with nothing picked.
+pub fn Picker.new(take rows: List<Row>, combinations: [Combination]) -> Picker fails CatalogError {
+  catalog.check(rows, combinations)
+  Picker { rows, listings: combinations.map(combination => Frozen.of(combination)), picked: [] }
+}
+
+// Makes this value the newest pick, whatever its label. If it doesn't exist together with the other
+// rows' picks, as few of those as possible are given up, and the older ones in a tie.
+pub fn Picker.pick(edit self, row: Str, value: Str) fails NotFound {
+  claim succeeds == (@find_row(row) is some(at) and @has_value(at, value))
+  claim if fails { @picked == old @picked }
+  claim if succeeds and @find_row(row) is some(at) {
+    is_right_repair(@picked, @listings, old @picked, Pick { row: at, value })
+  }
+
+  claim identical(self, Picker { ..old self, picked: @picked })
+
+  @picked = @picks_after(row, value)
+}
+
+// Takes back a row's pick, if it has one. The row is filled in again if it has one possibility.
+pub fn Picker.clear(edit self, row: Str) fails NotFound {
+  at = @find_row(row) else fail :row(row)
+  @picked.retain(pick => pick.row != at)
+}
+
+pub fn Picker.clear_all(edit self) { @picked.clear() }
+
+// Returns what the person picked, oldest first, without the automatic choices. Picking these in
+// order on a new Picker restores this one.
+pub fn Picker.picks(self) -> List<Choice> {
+  @picked.map(pick => Choice { row: @rows[pick.row].name, value: pick.value })
+}
+
+// Returns where the picks lead, with the item once every row has a value.
+pub fn Picker.outcome(self) -> Outcome {
+  claim is_right_outcome(result, @listings, @picked)
+
+  selection.select(@listings, @rows.size, @picked).outcome
+}
+
+fn Picker.picks_after(self, row: Str, value: Str) -> List<Pick> fails NotFound {
+  claim if succeeds and @find_row(row) is some(at) {
+    is_right_repair(result, @listings, @picked, Pick { row: at, value })
+  }
+
+  clicked = Pick { row: @find_row(row) else fail :row(row), value }
+  offers = @listings.filter(listing => clicked.is_in(listing))
+  if offers.is_empty() { fail :value(Choice { row, value }) }
+  answer = click.click(offers, @picked, clicked)
+  proof click.offers_are_enough(@listings, offers, @picked, clicked, answer)
+  answer.picks
+}
+
+fn Picker.find_row(self, name: Str) -> Size? { @rows.find_where(row => row.name == name) }
+
+spec fn Picker.has_value(self, row: Size, value: Str) -> Bool {
+  any listing in @listings { listing.values[row] == value }
+}

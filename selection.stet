@@ -33,7 +33,7 @@ pub fn select(listings: [Listing], row_count: Size, picks: [Pick]) -> Selection 
 }
 
 pub fn matches(listing: Listing, picks: [Pick]) -> Bool {
-  claim result == every pick in picks { pick.is_in(listing) }
+  claim result == has_all(listing, picks)
 
   picks.all(pick => pick.is_in(listing))
 }
@@ -75,17 +75,21 @@ fn outcome_of(left: [Listing]) -> Outcome {
 
 // The claims are written in terms of these definitions, which are never compiled.
 
+pub spec fn has_all(listing: Listing, picks: [Pick]) -> Bool {
+  every pick in picks { pick.is_in(listing) }
+}
+
 pub spec fn leads_to_available(listings: [Listing], picks: [Pick]) -> Bool {
-  any listing in listings { listing.is_available and matches(listing, picks) }
+  any listing in listings { listing.is_available and has_all(listing, picks) }
 }
 
 // A listing that's sold out is only a possibility when the picks lead to nothing better.
 pub spec fn is_possible(listing: Listing, listings: [Listing], picks: [Pick]) -> Bool {
-  matches(listing, picks) and (listing.is_available or not leads_to_available(listings, picks))
+  has_all(listing, picks) and (listing.is_available or not leads_to_available(listings, picks))
 }
 
 pub spec fn is_forced(value: Text, listings: [Listing], picks: [Pick], row: Size) -> Bool {
-  (any listing in listings { matches(listing, picks) }) and every listing in listings {
+  (any listing in listings { has_all(listing, picks) }) and every listing in listings {
     if is_possible(listing, listings, picks) { listing.values.get(row) == value }
   }
 }
