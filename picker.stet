@@ -6,12 +6,18 @@ pub module
 import ./catalog { Listing, Pick }
 import ./click { is_right_repair }
 import ./selection { has_all, is_right_outcome }
+import ./view { is_right_view, view_of }
 
 pub type Row = catalog.Row
 pub type Combination = catalog.Combination
 pub type Choice = catalog.Choice
 pub type CatalogError = catalog.CatalogError
 pub type Outcome = selection.Outcome
+pub type Selected = selection.Selected
+pub type Label = click.Label
+pub type View = view.View
+pub type RowView = view.RowView
+pub type Option = view.Option
 
 // A name that the catalog doesn't have. A value that's in no combination counts as one.
 pub type NotFound = row(Text) | value(Choice)
@@ -64,6 +70,13 @@ pub fn Picker.clear_all(edit self) { @picked.clear() }
 // order on a new Picker restores this one.
 pub fn Picker.picks(self) -> List<Choice> {
   @picked.map(pick => Choice { row: @rows[pick.row].name, value: pick.value })
+}
+
+// Returns each row with what's chosen in it, and a label for each of its values.
+pub fn Picker.view(self) -> View {
+  claim is_right_view(result, @rows, @listings, @picked)
+
+  view_of(@rows, @listings, @picked)
 }
 
 // Returns where the picks lead, with the item once every row has a value.

@@ -1,0 +1,86 @@
+// Puts together all that a screen needs to draw the rows.
+
+import ./catalog { Listing, Pick, Row }
+import ./click { Label, is_right_label }
+import ./selection { Outcome, Selected, is_right_for_row, is_right_outcome, select }
+
+pub data View { rows: List<RowView>, outcome: Outcome }
+
+// The options are in the row's own order. A value that's in no combination is left out, since no
+// click on it could lead anywhere.
+pub data RowView { name: Text, selected: Selected, options: List<Option> }
+
+// A value that can be clicked.
+pub data Option { value: Text, label: Label }
+
+pub fn View.row(self, name: Str) -> read RowView? { @rows.first_where(row => row.name == name) }
+
+pub fn RowView.option(self, value: Str) -> read Option? {
+  @options.first_where(option => option.value == value)
+}
+
+pub fn view_of(rows: [Row], listings: [Listing], picks: [Pick]) -> View {
+  proved require every listing in listings { listing.values.size == rows.size }
+
+  claim is_right_view(result, rows, listings, picks)
+
+  now = select(listings, rows.size, picks)
+  View {
+    rows: List.filled_by(rows.size, row => RowView {
+      name: rows[row].name,
+      selected: now.rows[row],
+      options: options_in(rows, listings, picks, row),
+    }),
+    outcome: now.outcome,
+  }
+}
+
+fn options_in(rows: [Row], listings: [Listing], picks: [Pick], row: Size) -> List<Option> {
+  proved require row < rows.size, every listing in listings { listing.values.size == rows.size }
+
+  claim are_right_options(result, rows, listings, picks, row)
+
+  // Each click looks only at its own group, so the work doesn't grow with the number of values.
+  groups = listings.group_by(listing => listing.values[row][..])
+  var options = List<Option>()
+  for at, value in rows[row].values {
+    invariant options.map(option => option.value) == in_use(rows[row].values[..at], listings, row)
+
+    offers = groups.get(value) else continue
+    clicked = Pick { row, value }
+    answer = click.click(offers, picks, clicked)
+    proof click.offers_are_enough(listings, offers, picks, clicked, answer)
+    options.push(Option { value, label: answer.label })
+  }
+
+  options
+}
+
+// The claims are written in terms of these definitions, which are never compiled.
+
+pub spec fn is_right_view(view: View, rows: [Row], listings: [Listing], picks: [Pick]) -> Bool {
+  is_right_outcome(view.outcome, listings, picks)
+    and view.rows.size == rows.size
+    and every row, shown in view.rows {
+      shown.name == rows[row].name
+        and is_right_for_row(shown.selected, listings, picks, row)
+        and are_right_options(shown.options, rows, listings, picks, row)
+    }
+}
+
+pub spec fn are_right_options(
+  options: [Option],
+  rows: [Row],
+  listings: [Listing],
+  picks: [Pick],
+  row: Size,
+) -> Bool {
+  options.map(option => option.value) == in_use(rows[row].values, listings, row)
+    and every option in options {
+      is_right_label(option.label, listings, picks, Pick { row, value: option.value })
+    }
+}
+
+pub spec fn in_use(values: [Text], listings: [Listing], row: Size) -> [Text] {
+  values.filter(value => any listing in listings { listing.values.get(row) == value })
+}
