@@ -18,6 +18,7 @@ pub type Label = click.Label
 pub type View = view.View
 pub type RowView = view.RowView
 pub type Option = view.Option
+pub type Change = view.Change
 
 // A name that the catalog doesn't have. A value that's in no combination counts as one.
 pub type NotFound = row(Text) | value(Choice)
@@ -72,7 +73,7 @@ pub fn Picker.picks(self) -> List<Choice> {
   @picked.map(pick => Choice { row: @rows[pick.row].name, value: pick.value })
 }
 
-// Returns each row with what's chosen in it, and a label for each of its values.
+// Returns each row with what's chosen in it, and a label and a preview for each of its values.
 pub fn Picker.view(self) -> View {
   claim is_right_view(result, @rows, @listings, @picked)
 

@@ -1,8 +1,8 @@
 // Puts together all that a screen needs to draw the rows.
 
-import ./catalog { Listing, Pick, Row }
+import ./catalog { Choice, Listing, Pick, Row }
 import ./click { Label, is_right_label }
-import ./selection { Outcome, Selected, is_right_for_row, is_right_outcome, select }
+import ./selection { Outcome, Selected, Selection, is_right_for_row, is_right_outcome, select }
 
 pub data View { rows: List<RowView>, outcome: Outcome }
 
@@ -10,13 +10,25 @@ pub data View { rows: List<RowView>, outcome: Outcome }
 // click on it could lead anywhere.
 pub data RowView { name: Text, selected: Selected, options: List<Option> }
 
-// A value that can be clicked.
-pub data Option { value: Text, label: Label }
+// A value that can be clicked, with a preview: the other rows that the click would change, in the
+// rows' order, and the outcome that it would have.
+pub data Option { value: Text, label: Label, changes: List<Change>, outcome: Outcome }
+
+// If `before` is `picked`, that pick is given up. Otherwise an automatic choice comes or goes.
+pub data Change { row: Text, before: Selected, after: Selected }
 
 pub fn View.row(self, name: Str) -> read RowView? { @rows.first_where(row => row.name == name) }
 
 pub fn RowView.option(self, value: Str) -> read Option? {
   @options.first_where(option => option.value == value)
+}
+
+// Returns the picks that a click would give up.
+pub fn Option.gives_up(self) -> List<Choice> {
+  @changes.filter_map(change => {
+    :picked(value) = change.before else return none
+    Choice { row: change.row, value }
+  })
 }
 
 pub fn view_of(rows: [Row], listings: [Listing], picks: [Pick]) -> View {
@@ -29,13 +41,19 @@ pub fn view_of(rows: [Row], listings: [Listing], picks: [Pick]) -> View {
     rows: List.filled_by(rows.size, row => RowView {
       name: rows[row].name,
       selected: now.rows[row],
-      options: options_in(rows, listings, picks, row),
+      options: options_in(rows, listings, picks, now, row),
     }),
     outcome: now.outcome,
   }
 }
 
-fn options_in(rows: [Row], listings: [Listing], picks: [Pick], row: Size) -> List<Option> {
+fn options_in(
+  rows: [Row],
+  listings: [Listing],
+  picks: [Pick],
+  now: Selection,
+  row: Size,
+) -> List<Option> {
   proved require row < rows.size, every listing in listings { listing.values.size == rows.size }
 
   claim are_right_options(result, rows, listings, picks, row)
@@ -50,10 +68,24 @@ fn options_in(rows: [Row], listings: [Listing], picks: [Pick], row: Size) -> Lis
     clicked = Pick { row, value }
     answer = click.click(offers, picks, clicked)
     proof click.offers_are_enough(listings, offers, picks, clicked, answer)
-    options.push(Option { value, label: answer.label })
+    next = select(offers, rows.size, answer.picks)
+    changes = changes_beside(row, rows, now, next)
+    options.push(Option { value, label: answer.label, changes, outcome: next.outcome })
   }
 
   options
+}
+
+fn changes_beside(clicked_row: Size, rows: [Row], now: Selection, next: Selection) -> List<Change> {
+  var changes = List<Change>()
+  for row, before in now.rows {
+    after = next.rows[row]
+    if row != clicked_row and before != after {
+      changes.push(Change { row: rows[row].name, before, after })
+    }
+  }
+
+  changes
 }
 
 // The claims are written in terms of these definitions, which are never compiled.
