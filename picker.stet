@@ -6,7 +6,7 @@ pub module
 import ./catalog { Listing, Pick }
 import ./click { is_right_repair }
 import ./selection { has_all, is_right_outcome }
-import ./view { is_right_view, view_of }
+import ./view { is_right_view, ruled_out, view_of }
 
 pub type Row = catalog.Row
 pub type Combination = catalog.Combination
@@ -78,6 +78,12 @@ pub fn Picker.view(self) -> View {
   claim is_right_view(result, @rows, @listings, @picked)
 
   view_of(@rows, @listings, @picked)
+}
+
+// Returns the values that are compatible now, and wouldn't be after a click on this one. It costs
+// as much as two views, so call it for the value under the pointer and not for all of them.
+pub fn Picker.rules_out(self, row: Str, value: Str) -> List<Choice> fails NotFound {
+  ruled_out(@view(), view_of(@rows, @listings, @picks_after(row, value)))
 }
 
 // Returns where the picks lead, with the item once every row has a value.

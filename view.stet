@@ -88,6 +88,20 @@ fn changes_beside(clicked_row: Size, rows: [Row], now: Selection, next: Selectio
   changes
 }
 
+// Returns the values that are compatible in `now` and not in `next`, two views of one catalog.
+pub fn ruled_out(now: View, next: View) -> List<Choice> {
+  var lost = List<Choice>()
+  for row, shown in now.rows {
+    for at, option in shown.options {
+      if option.label == :compatible and next.rows[row].options[at].label != :compatible {
+        lost.push(Choice { row: shown.name, value: option.value })
+      }
+    }
+  }
+
+  lost
+}
+
 // The claims are written in terms of these definitions, which are never compiled.
 
 pub spec fn is_right_view(view: View, rows: [Row], listings: [Listing], picks: [Pick]) -> Bool {

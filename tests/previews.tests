@@ -1,4 +1,4 @@
-import picker { Change, Option }
+import picker { Change, Choice, Option }
 import ./shop { after, spelled }
 
 fn option(clicks: Str, row: Str, value: Str) -> Option {
@@ -39,4 +39,21 @@ test "a sold-out value's preview says what it would cost" {
 
 test "the value that's already picked changes nothing" {
   expect option("Color=Green", "Color", "Green").changes.is_empty()
+}
+
+test "a click rules out the values that would stop being compatible" {
+  expect spelled(after("").rules_out("Size", "S")) == "Color=Blue Color=Green Sleeve=Long"
+}
+
+test "a value that's already ruled out isn't listed again" {
+  expect spelled(after("Size=M").rules_out("Sleeve", "Long")) == "Size=S Color=Blue"
+  expect after("Size=M").rules_out("Size", "M").is_empty()
+}
+
+test "what a conflicting click rules out is judged after its repair" {
+  expect spelled(after("Color=Red").rules_out("Size", "L")) == "Color=Red"
+}
+
+test "an unknown value has no preview" {
+  expect after("").rules_out("Size", "XL") fails :value(Choice { row: "Size", value: "XL" })
 }
