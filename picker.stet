@@ -21,13 +21,14 @@ pub type Option = view.Option
 pub type Change = view.Change
 
 // A name that the catalog doesn't have. A value that's in no combination counts as one.
-pub type NotFound = row(Text) | value(Choice)
+pub type NotFound = row(Text) | value(Choice) | item(Text)
 
 NotFound is Shown {
   fn text(self) -> Text {
     match self {
       :row(name) => "no row is named \"{name}\""
       :value(choice) => "no combination has \"{choice.value}\" in the row \"{choice.row}\""
+      :item(item) => "no combination is the item \"{item}\""
     }
   }
 }
@@ -66,6 +67,31 @@ pub fn Picker.clear(edit self, row: Str) fails NotFound {
 }
 
 pub fn Picker.clear_all(edit self) { @picked.clear() }
+
+// Marks every combination of these items as available or sold out. The picks are left alone, even
+// if what they lead to sells out, but the labels and automatic choices follow at once.
+pub fn Picker.set_available(edit self, items: [Text], is_available: Bool) fails NotFound {
+  claim if fails { identical(self, old self) }
+  claim @picked == old @picked and @listings.size == old @listings.size
+  claim if succeeds {
+    every at, before in old @listings {
+      @listings[at].item == before.item
+        and @listings[at].values == before.values
+        and @listings[at].is_available
+          == if items.has(before.item) { is_available } else { before.is_available }
+    }
+  }
+
+  named = Set.of(items)
+  found = Set.of(@listings.filter(listing => named.has(listing.item)).map(listing => listing.item))
+  if items.first_where(item => not found.has(item)) is some(item) { fail :item(item) }
+
+  for edit listing in @listings {
+    if named.has(listing.item) {
+      listing.edit_value(combination => { combination.is_available = is_available })
+    }
+  }
+}
 
 // Returns what the person picked, oldest first, without the automatic choices. Picking these in
 // order on a new Picker restores this one.
