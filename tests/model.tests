@@ -1,0 +1,197 @@
+// Compares the package with a slow model that shares none of its code. Where the package ranks
+// combinations, the model tries every set of picks that could be given up.
+
+import picker {
+  Change, Choice, Combination, Label, Option, Outcome, Picker, Row, RowView, Selected, View,
+}
+import random
+
+data Model { rows: List<Row>, combinations: List<Combination>, picks: List<Choice> = [] }
+
+fn Model.having(self, choices: [Choice]) -> List<Combination> {
+  @combinations.filter(combination => choices.all(choice => {
+    @rows.map(row => row.name).find(choice.row) is some(at)
+      and combination.values[at] == choice.value
+  }))
+}
+
+fn Model.can_get(self, choices: [Choice]) -> Bool {
+  @having(choices).any(combination => combination.is_available)
+}
+
+fn Model.exists(self, choices: [Choice]) -> Bool { not @having(choices).is_empty() }
+
+fn Model.label(self, clicked: Choice) -> Label {
+  wanted = @picks.filter(pick => pick.row != clicked.row) + [clicked]
+  if @can_get(wanted) { return :compatible }
+  if @exists(wanted) or not @can_get([clicked]) { :sold_out } else { :conflict }
+}
+
+fn Model.after(self, clicked: Choice) -> Model {
+  others = @picks.filter(pick => pick.row != clicked.row)
+  if @exists(others + [clicked]) { return Model { ..self, picks: others + [clicked] } }
+
+  // Bit n says that the nth oldest pick is given up, so counting upward gives up older ones first.
+  var best: List<Choice> = []
+  for given_up in 0..1 << others.size {
+    var kept = List<Choice>()
+    for age, pick in others {
+      if ((given_up >> age) & 1) == 0 { kept.push(pick) }
+    }
+
+    kept.push(clicked)
+    works = if @can_get([clicked]) { @can_get(kept) } else { @exists(kept) }
+    if works and kept.size > best.size { best = kept }
+  }
+
+  Model { ..self, picks: best }
+}
+
+fn Model.selected(self, row: Row) -> Selected {
+  if @picks.first_where(pick => pick.row == row.name) is some(pick) { return :picked(pick.value) }
+  possible = row.values.filter(value => {
+    wanted = @picks + [Choice { row: row.name, value }]
+    if @can_get(@picks) { @can_get(wanted) } else { @exists(wanted) }
+  })
+
+  if possible is [only] { :automatic(only) } else { :empty }
+}
+
+fn Model.outcome(self) -> Outcome {
+  shown = @rows.filter_map(row => Choice { row: row.name, value: try @selected(row).value() })
+  if shown.size < @rows.size {
+    return if @can_get(@picks) { :undecided } else { :sold_out(none) }
+  }
+
+  [found] = @having(shown) else return :sold_out(none)
+  if found.is_available { :available(found.item) } else { :sold_out(found.item) }
+}
+
+fn Model.option(self, clicked: Choice) -> Option {
+  next = @after(clicked)
+  changes = @rows
+    .map(row => Change { row: row.name, before: @selected(row), after: next.selected(row) })
+    .filter(change => change.row != clicked.row and change.before != change.after)
+  Option { value: clicked.value, label: @label(clicked), changes, outcome: next.outcome() }
+}
+
+fn Model.choices_in(self, row: Row) -> List<Choice> {
+  row.values.map(value => Choice { row: row.name, value }).filter(choice => @exists([choice]))
+}
+
+fn Model.view(self) -> View {
+  rows = @rows.map(row => RowView {
+    name: row.name,
+    selected: @selected(row),
+    options: @choices_in(row).map(choice => @option(choice)),
+  })
+
+  View { rows, outcome: @outcome() }
+}
+
+fn Model.rules_out(self, clicked: Choice) -> List<Choice> {
+  next = @after(clicked)
+  @rows
+    .flat_map(row => @choices_in(row))
+    .filter(choice => @label(choice) == :compatible and next.label(choice) != :compatible)
+}
+
+// Takes a click in both, and compares what they said beforehand and where they end up.
+fn click_both(edit real: Picker, edit model: Model, clicked: Choice) {
+  if not model.exists([clicked]) {
+    expect real.pick(clicked.row, clicked.value) fails :value(clicked)
+    return
+  }
+
+  expect real.rules_out(clicked.row, clicked.value) == model.rules_out(clicked)
+  real.pick(clicked.row, clicked.value)
+  model = model.after(clicked)
+  expect real.picks() == model.picks
+}
+
+// Up to six rows, since it takes five for two repairs to tie with two picks each.
+fn random_model(edit rng: random.Rng) -> Model {
+  rows = List.filled_by(rng.below(7), at => Row { name: "row {at}", values: ["a", "b", "c"] })
+  var combinations = List<Combination>()
+  for _ in 0..rng.below(16) {
+    values = rows.map(row => row.values[rng.below(3)])
+    if combinations.any(combination => combination.values == values) { continue }
+    combinations.push(Combination {
+      item: "item {rng.below(20)}",
+      values,
+      is_available: rng.below(4) > 0,
+    })
+  }
+
+  Model { rows, combinations }
+}
+
+fn take_random_step(edit real: Picker, edit model: Model, edit rng: random.Rng) {
+  row = rng.choice(model.rows) else return
+  match rng.below(10) {
+    0 => {
+      real.clear(row.name)
+      model.picks.retain(pick => pick.row != row.name)
+    }
+    1 => {
+      item = rng.choice(model.combinations)?.item else return
+      is_available = rng.below(2) == 0
+      real.set_available([item], is_available)
+      for edit combination in model.combinations {
+        if combination.item == item { combination.is_available = is_available }
+      }
+    }
+    // Confirming what's shown builds up the long lists of picks that have interesting repairs.
+    2..=5 => if model.selected(row).value() is some(value) {
+      click_both(edit real, edit model, Choice { row: row.name, value })
+    }
+    else =>
+      click_both(edit real, edit model, Choice { row: row.name, value: row.values[rng.below(3)] })
+  }
+}
+
+test "random sessions agree with the model" {
+  var rng = random.new(each(0..150))
+  var model = random_model(edit rng)
+  var real = Picker(model.rows, model.combinations)
+  for _ in 0..20 {
+    expect real.view() == model.view()
+    expect real.outcome() == model.outcome()
+    take_random_step(edit real, edit model, edit rng)
+  }
+
+  // The list of picks is all that it takes to restore a session.
+  var restored = Picker(model.rows, model.combinations)
+  for choice in real.picks() { restored.pick(choice.row, choice.value) }
+  expect restored.view() == real.view()
+}
+
+type Cell = missing | available | sold_out
+
+test "every catalog of two rows with two values agrees with the model, after any three clicks" {
+  rows: List<Row> = [Row { name: "x", values: ["a", "b"] }, Row { name: "y", values: ["a", "b"] }]
+  var model = Model { rows, combinations: [] }
+  for x in rows[0].values {
+    for y in rows[1].values {
+      cell = each(Cell.all)
+      if cell == :missing { continue }
+      model.combinations.push(Combination {
+        item: x + y,
+        values: [x, y],
+        is_available: cell == :available,
+      })
+    }
+  }
+
+  explore(Picker(model.rows, model.combinations), model, 3)
+}
+
+fn explore(real: Picker, model: Model, clicks_left: Int) {
+  expect real.view() == model.view()
+  if clicks_left == 0 { return }
+  for clicked in model.rows.flat_map(row => model.choices_in(row)) {
+    var next_real = copy real, next_model = copy model
+    click_both(edit next_real, edit next_model, clicked)
+    explore(next_real, next_model, clicks_left - 1)
+  }
+}
