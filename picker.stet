@@ -3,6 +3,8 @@
 
 pub module
 
+part laws
+
 import ./catalog { Listing, Pick }
 import ./click { is_right_repair }
 import ./selection { has_all, is_right_outcome }
@@ -42,6 +44,13 @@ pub type Picker { rows: List<Row>, listings: List<Listing>, picked: List<Pick> }
 
 // Starts with nothing picked.
 pub fn Picker.new(take rows: List<Row>, combinations: [Combination]) -> Picker fails CatalogError {
+  claim if succeeds {
+    result.rows == old rows
+      and result.picked.is_empty()
+      and result.listings.size == combinations.size
+      and every at, combination in combinations { result.listings[at].value == combination }
+  }
+
   catalog.check(rows, combinations)
   Picker { rows, listings: combinations.map(combination => Frozen.of(combination)), picked: [] }
 }
@@ -62,6 +71,12 @@ pub fn Picker.pick(edit self, row: Str, value: Str) fails NotFound {
 
 // Takes back a row's pick, if it has one. The row is filled in again if it has one possibility.
 pub fn Picker.clear(edit self, row: Str) fails NotFound {
+  claim if @find_row(row) is some(at) {
+    succeeds and @picked == click.in_other_rows(old @picked, at)
+  } else {
+    fails
+  }
+
   at = @find_row(row) else fail :row(row)
   @picked.retain(pick => pick.row != at)
 }

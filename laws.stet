@@ -1,0 +1,55 @@
+// The harm that must never come to the person who clicks, stated without the rules for repairs.
+// It's only here for its proofs.
+
+part of picker
+
+// Clicks on a value that the view labeled, as a screen would.
+fn click_labeled(edit shop: Picker, row: Size, value: Text, label: Label) {
+  proved require row < shop.rows.size and shop.find_row(shop.rows[row].name) == row
+  proved require shop.has_value(row, value)
+  proved require click.is_right_label(label, shop.listings, shop.picked, Pick { row, value })
+
+  // The click is taken.
+  claim succeeds and shop.picked.has(Pick { row, value })
+
+  // Nothing is ever picked for the person.
+  claim every pick in shop.picked { pick == Pick { row, value } or (old shop.picked).has(pick) }
+
+  // Only a value that's labeled sold out leads to a dead end.
+  claim (label == :sold_out) == not selection.leads_to_available(shop.listings, shop.picked)
+
+  // A compatible value costs no pick in another row, and a conflicting one does.
+  claim if label != :sold_out {
+    (label == :compatible)
+      == every pick in old shop.picked { pick.row == row or shop.picked.has(pick) }
+  }
+
+  shop.pick(shop.rows[row].name, value)
+}
+
+// Nobody is handed an item that's sold out, or that differs from what the rows show.
+pub proof fn item_is_what_is_shown(shop: Picker, shown: View, item: Text) {
+  require is_right_view(shown, shop.rows, shop.listings, shop.picked)
+  require shown.outcome == :available(item)
+
+  claim any listing in shop.listings {
+    listing.item == item and listing.is_available and shows(shown, listing)
+  }
+
+  prove every only in shop.listings {
+    if selection.is_only_possibility(only, shop.listings, shop.picked) { shows(shown, only) }
+  } by {
+    prove every row in 0..shop.rows.size {
+      selection.is_forced(only.values[row], shop.listings, shop.picked, row)
+    }
+  }
+}
+
+pub spec fn shows(shown: View, listing: Listing) -> Bool {
+  shown.rows.size == listing.values.size and every row, value in listing.values {
+    match shown.rows[row].selected {
+      :empty => false
+      :picked(chosen) | :automatic(chosen) => chosen == value
+    }
+  }
+}
