@@ -21,6 +21,8 @@ pub fn Selected.value(self) -> Str? {
 }
 
 pub fn select(listings: [Listing], row_count: Size, picks: [Pick]) -> Selection {
+  proved require every listing in listings { listing.values.size == row_count }
+
   claim result.rows.size == row_count
   claim every row, shown in result.rows { is_right_for_row(shown, listings, picks, row) }
   claim is_right_outcome(result.outcome, listings, picks)
@@ -57,6 +59,8 @@ fn possibilities(listings: [Listing], picks: [Pick]) -> List<Listing> {
 }
 
 fn selected_in(left: [Listing], picks: [Pick], row: Size) -> Selected {
+  proved require every listing in left { row < listing.values.size }
+
   if picks.first_where(pick => pick.row == row) is some(pick) { return :picked(pick.value) }
   first = left.first() else return :empty
   only = Pick { row, value: first.values[row] }

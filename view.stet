@@ -54,12 +54,13 @@ fn options_in(
   now: Selection,
   row: Size,
 ) -> List<Option> {
+  proved require now.rows.size == rows.size
   proved require row < rows.size, every listing in listings { listing.values.size == rows.size }
 
   claim are_right_options(result, rows, listings, picks, row)
 
   // Each click looks only at its own group, so the work doesn't grow with the number of values.
-  groups = listings.group_by(listing => listing.values[row][..])
+  groups = listings.group_by(listing => listing.values.get(row) else panic("a value is missing"))
   var options = List<Option>()
   for at, value in rows[row].values {
     invariant options.map(option => option.value) == in_use(rows[row].values[..at], listings, row)
@@ -77,6 +78,8 @@ fn options_in(
 }
 
 fn changes_beside(clicked_row: Size, rows: [Row], now: Selection, next: Selection) -> List<Change> {
+  require now.rows.size == rows.size, next.rows.size == rows.size
+
   var changes = List<Change>()
   for row, before in now.rows {
     after = next.rows[row]
@@ -90,6 +93,9 @@ fn changes_beside(clicked_row: Size, rows: [Row], now: Selection, next: Selectio
 
 // Returns the values that are compatible in `now` and not in `next`, two views of one catalog.
 pub fn ruled_out(now: View, next: View) -> List<Choice> {
+  proved require now.rows.size == next.rows.size
+  proved require every row, shown in now.rows { shown.options.size == next.rows[row].options.size }
+
   var lost = List<Choice>()
   for row, shown in now.rows {
     for at, option in shown.options {
