@@ -1,0 +1,76 @@
+// A download page in the terminal. Each argument is a click, as in `System=macOS Format=deb`.
+
+import picker { Change, Combination, Option, Picker, Row, View }
+
+fn downloads() -> Picker {
+  rows = [
+    Row { name: "System", values: ["Linux", "macOS", "Windows"] },
+    Row { name: "Processor", values: ["x64", "arm64", "riscv64"] },
+    Row { name: "Format", values: ["deb", "dmg", "zip"] },
+  ]
+
+  Picker(rows, [
+    Combination { item: "app-x64.deb", values: ["Linux", "x64", "deb"] },
+    Combination { item: "app-arm64.deb", values: ["Linux", "arm64", "deb"] },
+    Combination { item: "app-linux-x64.zip", values: ["Linux", "x64", "zip"] },
+    Combination { item: "app-linux-riscv64.zip", values: ["Linux", "riscv64", "zip"] },
+    Combination { item: "app.dmg", values: ["macOS", "arm64", "dmg"] },
+    Combination { item: "app-win-x64.zip", values: ["Windows", "x64", "zip"] },
+    Combination {
+      item: "app-win-arm64.zip",
+      values: ["Windows", "arm64", "zip"],
+      is_available: false,
+    },
+  ])
+}
+
+fn main() -> u8 {
+  var page = downloads()
+  for argument in Env.args() {
+    (row, rest) = argument.utf8_lossy().cut('=')
+    value = rest else {
+      Log.line("write each click as ROW=VALUE, such as System=Linux")
+      return 2
+    }
+
+    page.pick(row, value)
+  }
+
+  draw(page.view())
+  0
+}
+
+fn draw(view: View) {
+  for row in view.rows {
+    Console.print(row.name)
+    for option in row.options {
+      mark = match row.selected {
+        :picked(value) if value == option.value => "(*)"
+        :automatic(value) if value == option.value => "(=)"
+        else => "( )"
+      }
+
+      Console.print("  {mark} {option.value.pad_end(9)}{hint(option)}".trim_end())
+    }
+  }
+
+  Console.print(match view.outcome {
+    :undecided => "Keep choosing."
+    :available(item) => "Download {item}"
+    :sold_out(item) => "Sorry, {item else "that"} isn't available."
+  })
+}
+
+fn hint(option: Option) -> Text {
+  repairs = option.changes.filter(change => change.before is :picked(_)).map(describe).join(" and ")
+  match option.label {
+    :compatible => ""
+    :conflict => repairs
+    :sold_out => if repairs.is_empty() { "unavailable" } else { "unavailable, {repairs}" }
+  }
+}
+
+fn describe(change: Change) -> Text {
+  value = change.after.value() else return "clears {change.row}"
+  "changes {change.row} to {value}"
+}
