@@ -1,0 +1,51 @@
+// Runs catalogs far larger than a shop's, in three shapes, and prints how long each call took.
+
+import picker { Combination, Picker, Row }
+import random
+
+fn main() {
+  run_shape(row_count: 6, value_count: 10, count: 100_000)
+  run_shape(row_count: 2, value_count: 50_000, count: 100_000)
+  run_shape(row_count: 80, value_count: 2, count: 2_000)
+}
+
+fn run_shape(row_count: Size, value_count: Size, count: Size) {
+  values = List.filled_by(value_count, at => "value {at}")
+  rows = List.filled_by(row_count, at => Row { name: "row {at}", values })
+  combinations = random_combinations(rows, count)
+  Console.print("{count} combinations, {row_count} rows of {value_count} values")
+
+  var start = Clock.monotonic()
+  var shop = Picker(rows, combinations)
+  report("new", edit start)
+  _ = shop.view()
+  report("first view", edit start)
+
+  // Picking one combination over another makes many of the clicks conflict.
+  for wanted in combinations[..2] {
+    for at, row in rows { shop.pick(row.name, wanted.values[at]) }
+    if shop.outcome() != :available(wanted.item) { panic("{wanted.item} wasn't resolved") }
+  }
+
+  report("{2 * row_count} picks", edit start)
+  _ = shop.view()
+  report("last view", edit start)
+  shop.set_available(combinations.map(combination => combination.item), false)
+  report("selling out", edit start)
+  if shop.outcome() != :sold_out(combinations[1].item) { panic("the item didn't sell out") }
+}
+
+fn random_combinations(rows: [Row], count: Size) -> List<Combination> {
+  var rng = random.new(1), seen = Set<List<Text>>()
+  while seen.size < count {
+    seen.add(rows.map(row => row.values[rng.below(row.values.size)]))
+  }
+
+  all = seen.keys()
+  List.filled_by(count, at => Combination { item: "item {at}", values: all[at] })
+}
+
+fn report(step: Str, edit start: MonotonicTime) {
+  Console.print("  {step}: {(Clock.monotonic() - start).ms()} ms")
+  start = Clock.monotonic()
+}
