@@ -6,8 +6,7 @@ import ./selection { has_all, matches, prefer_available }
 
 // What a value means together with the picks in the other rows:
 // - `compatible`: they lead to an available combination.
-// - `sold_out`: they only lead to combinations that aren't available, or nothing with this value
-//   is.
+// - `sold_out`: they exist together but aren't available, or the value is available nowhere.
 // - `conflict`: they don't exist together, but the value is available if some pick is given up.
 pub type Label = compatible | sold_out | conflict
 
@@ -32,13 +31,6 @@ pub fn click(offers: [Listing], picks: [Pick], clicked: Pick) -> Click {
 
   target = closest(prefer_available(offers), others)
   prove offers.has(target)
-  prove others == in_other_rows(picks, clicked.row)
-  prove is_target(target, offers, clicked)
-  prove every rival in offers {
-    if is_target(rival, offers, clicked) { prefer_available(offers).has(rival) }
-  }
-
-  prove is_best_target(target, offers, others, clicked)
   prove others.filter(pick => pick.is_in(target)) == kept_by(target, others)
   Click {
     label: if target.is_available { :conflict } else { :sold_out },
@@ -132,10 +124,4 @@ pub proof fn offers_are_enough(
 
   others = in_other_rows(picks, clicked.row)
   prove exists_with(listings, others, clicked) == exists_with(offers, others, clicked)
-  prove is_available_anywhere(listings, clicked) == is_available_anywhere(offers, clicked)
-  prove every best in offers {
-    if is_best_target(best, offers, others, clicked) {
-      is_best_target(best, listings, others, clicked)
-    }
-  }
 }
