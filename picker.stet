@@ -88,8 +88,12 @@ pub fn Picker.clear_all(edit self) { @picked.clear() }
 // Marks every combination of these items as available or sold out. The picks are left alone, even
 // if what they lead to sells out, but the labels and automatic choices follow at once.
 pub fn Picker.set_available(edit self, items: [Text], is_available: Bool) fails NotFound {
+  claim succeeds == every item in items {
+    any listing in old @listings { listing.item == item }
+  }
+
   claim if fails { identical(self, old self) }
-  claim @picked == old @picked and @listings.size == old @listings.size
+  claim @rows == old @rows and @picked == old @picked and @listings.size == old @listings.size
   claim if succeeds {
     every at, before in old @listings {
       @listings[at].item == before.item
