@@ -26,3 +26,9 @@
 
 ## Other rules
 - Names, values and items are compared exactly, so "Red" and "red" are different values.
+- A value that's listed in a row but is in no combination is left out of the view, and can't be
+  picked. So one list of sizes can serve many products.
+- Picking a value again makes it the newest pick. Picking an automatic choice makes it a real pick.
+- A pick that's given up is forgotten, and doesn't return when the conflict goes away.
+- Several combinations may share an item. `set_available` then changes them all.
+- A catalog with no combinations is sold out. One with no rows and one combination is resolved.

@@ -1,3 +1,88 @@
 # picker
 Runs several rows of choices, such as a shirt's size and color, over a sparse list of the
-combinations that really exist. SPEC.md describes it.
+combinations that really exist. It labels each value, previews each click, repairs a conflicting
+selection with the fewest changes, fills in rows that have one possibility, and resolves the item.
+It draws nothing and uses no ports.
+
+Add it with `stet add DIR local/picker`, where DIR is this folder.
+
+```stet
+import local/picker { Combination, Picker, Row }
+
+fn main() {
+  rows = [
+    Row { name: "Size", values: ["S", "M", "L"] },
+    Row { name: "Color", values: ["Red", "Blue", "Green"] },
+  ]
+
+  var shirts = Picker(rows, [
+    Combination { item: "red-s", values: ["S", "Red"] },
+    Combination { item: "red-m", values: ["M", "Red"] },
+    Combination { item: "blue-s", values: ["S", "Blue"], is_available: false },
+    Combination { item: "blue-m", values: ["M", "Blue"] },
+    Combination { item: "green-l", values: ["L", "Green"] },
+  ])
+
+  shirts.pick("Size", "S")
+  for option in shirts.view().rows[1].options {
+    Console.print("{option.value}: {option.label}, gives up {option.gives_up().size}")
+  }
+
+  shirts.pick("Color", "Green")  // There's no small green shirt, so S goes and L is filled in.
+  if shirts.outcome() is :available(item) { Console.print("Buy {item}") }
+}
+```
+```
+Red: compatible, gives up 0
+Blue: sold_out, gives up 0
+Green: conflict, gives up 1
+Buy green-l
+```
+
+demo/main.stet is a whole download page in the terminal. Build it with
+`stet build demo/main.stet -o tmp/demo`, and try `tmp/demo System=Windows Format=zip`.
+
+## Calls
+| Call | What it does |
+|-|-|
+| `Picker(rows, combinations)` | Starts with nothing picked. Fails with a `CatalogError` if a row, value or combination is repeated, or a combination doesn't have one listed value for each row. |
+| `pick(row, value)` | Makes the value the newest pick, and gives up any picks that it has to. |
+| `clear(row)`, `clear_all()` | Takes picks back. |
+| `view()` | Returns the outcome, and each row with its `selected` value and its `options`. |
+| `outcome()` | Returns `:available(item)`, `:undecided` or `:sold_out(item?)`. |
+| `rules_out(row, value)` | Returns the values that are compatible now, and wouldn't be after that click. |
+| `set_available(items, is_available)` | Updates the stock. It never changes the picks. |
+| `picks()` | Returns the picks, oldest first. Pick them in order to restore a session. |
+
+A call that names an unknown row, value or item fails with `NotFound`, and changes nothing.
+
+A row's `selected` is `:empty`, `:picked(value)` or `:automatic(value)`. Each of its options has a
+`label`, and a preview of the click: the `changes` to other rows, each with its `before` and `after`,
+and the `outcome`. `gives_up()` lists just the picks that would go.
+
+| Label | With the picks in the other rows, the value | Picking it |
+|-|-|-|
+| `:compatible` | leads to an available combination | keeps those picks |
+| `:sold_out` | exists but isn't available, or else is available nowhere | keeps them if it exists with them, and otherwise as many as it can. The outcome is sold out |
+| `:conflict` | doesn't exist, but is available with other picks | gives up as few as it takes to reach an available combination, the older ones in a tie |
+
+Automatic choices never cause a conflict. NOTES.md has the finer points.
+
+A view takes time in proportion to the number of combinations, however many values a row has. With
+100,000 combinations in six rows, one took about 75 ms with all its previews, and a pick 2 ms.
+
+## What's proved
+For every catalog that's accepted, and after any clicks and changes of stock:
+- Each label is the one in the table. A compatible value leads to an available combination and costs
+  no pick in another row, and a conflicting one leads to an available combination once it's repaired.
+- A click on a value that some combination has is accepted, and becomes the newest pick. A repair
+  gives up as few picks as possible, and keeps the newer ones in a tie.
+- A row without a pick is filled in exactly when it has one possibility.
+- An item that's called available is available, and has the values that the rows show.
+- A change of stock affects just the items that it names, and leaves the picks alone.
+
+## What's only tested
+- That a preview says what the click then does, `rules_out`, and restoring a session from `picks()`.
+  These are compared with a slow model that tries every repair, on random sessions of up to six
+  rows. Previews and `rules_out` are also compared on every catalog of two rows with two values.
+- Which catalogs are refused, `clear_all`, and the helpers `gives_up`, `row` and `option`.

@@ -1,4 +1,4 @@
-// Compares the package with a slow model that shares none of its code. Where the package ranks
+// Compares the package with a slow model that shares none of its rules. Where the package ranks
 // combinations, the model tries every set of picks that could be given up.
 
 import picker {
