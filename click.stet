@@ -2,7 +2,7 @@
 
 import ./catalog { Listing, Pick }
 import ./repair { closest, is_as_close }
-import ./selection { has_all, matches, prefer_available }
+import ./selection { has_all, is_one_per_row, matches, prefer_available }
 
 // What a value means together with the picks in the other rows:
 // - `compatible`: they lead to an available combination.
@@ -124,4 +124,23 @@ pub proof fn offers_are_enough(
 
   others = in_other_rows(picks, clicked.row)
   prove exists_with(listings, others, clicked) == exists_with(offers, others, clicked)
+}
+
+pub proof fn repair_keeps_one_per_row(
+  after: [Pick],
+  listings: [Listing],
+  picks: [Pick],
+  clicked: Pick,
+) {
+  require is_one_per_row(picks), is_right_repair(after, listings, picks, clicked)
+
+  claim is_one_per_row(after)
+
+  others = in_other_rows(picks, clicked.row)
+  prove is_one_per_row(others + [clicked])
+  prove every best in listings { is_one_per_row(kept_by(best, others) + [clicked]) } by {
+    prove every row: Size {
+      kept_by(best, others).count(pick => pick.row == row) <= others.count(pick => pick.row == row)
+    }
+  }
 }

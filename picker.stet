@@ -9,7 +9,7 @@ part laws
 
 import ./catalog { Listing, Pick }
 import ./click { is_right_repair }
-import ./selection { has_all, is_right_outcome }
+import ./selection { has_all, is_one_per_row, is_right_outcome }
 import ./view { is_right_view, ruled_out, view_of }
 
 pub type Row = catalog.Row
@@ -39,13 +39,18 @@ NotFound is Shown {
 
 // A catalog, and one person's picks from it. A copy shares the combinations, and picks on its own.
 pub type Picker { rows: List<Row>, listings: List<Listing>, picked: List<Pick> }
-  claim every listing in @listings { listing.values.size == @rows.size }
+  // The catalog stays valid, so a name means one thing, and a value for each row names one item.
+  claim catalog.are_unambiguous(@rows)
+  claim every listing in @listings { catalog.are_listed(listing.values, @rows) }
+  claim @listings.all_distinct(listing => listing.values)
   // A row has at most one pick, and the picks always exist together.
-  claim every row: Size { @picked.count(pick => pick.row == row) <= 1 }
+  claim is_one_per_row(@picked)
   claim @picked.is_empty() or any listing in @listings { has_all(listing, @picked) }
 
 // Starts with nothing picked.
 pub fn Picker.new(take rows: List<Row>, combinations: [Combination]) -> Picker fails CatalogError {
+  claim succeeds == catalog.is_valid(old rows, combinations)
+  claim if fails error { catalog.is_real_fault(error, old rows, combinations) }
   claim if succeeds {
     result.rows == old rows
       and result.picked.is_empty()
@@ -141,6 +146,7 @@ pub fn Picker.outcome(self) -> Outcome {
 }
 
 fn Picker.picks_after(self, row: Str, value: Str) -> List<Pick> fails NotFound {
+  claim if succeeds { is_one_per_row(result) }
   claim if succeeds and @find_row(row) is some(at) {
     is_right_repair(result, @listings, @picked, Pick { row: at, value })
   }
@@ -150,6 +156,7 @@ fn Picker.picks_after(self, row: Str, value: Str) -> List<Pick> fails NotFound {
   if offers.is_empty() { fail :value(Choice { row, value }) }
   answer = click.click(offers, @picked, clicked)
   proof click.offers_are_enough(@listings, offers, @picked, clicked, answer)
+  proof click.repair_keeps_one_per_row(answer.picks, @listings, @picked, clicked)
   answer.picks
 }
 

@@ -79,6 +79,10 @@ fn outcome_of(left: [Listing]) -> Outcome {
 
 // The claims are written in terms of these definitions, which are never compiled.
 
+pub spec fn is_one_per_row(picks: [Pick]) -> Bool {
+  every row: Size { picks.count(pick => pick.row == row) <= 1 }
+}
+
 pub spec fn has_all(listing: Listing, picks: [Pick]) -> Bool {
   every pick in picks { pick.is_in(listing) }
 }

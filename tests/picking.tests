@@ -51,3 +51,23 @@ test "a product with no options is resolved from the start" {
 test "a picker can't be made from a faulty catalog" {
   expect Picker([], [Combination { item: "mug", values: ["Red"] }]) fails :wrong_value_count(0)
 }
+
+test "a picker can't be made if the same values would name two items" {
+  red = Combination { item: "mug", values: ["Red"] }
+  twin = Combination { ..red, item: each("mug", "cup"), is_available: each(true, false) }
+  expect Picker([Row { name: "Color", values: ["Red"] }], [red, twin]) fails :repeated_combination(
+    1
+  )
+}
+
+test "names that are empty, or differ only by case or spaces, are all different" {
+  names: List<Text> = ["Red", "red", "Red ", ""]
+  rows = names.map(name => Row { name, values: names })
+  var shop = Picker(rows, names.map(item => Combination { item, values: List.filled(4, item) }))
+  row = names[each(0..4)]
+  value = names[each(0..4)]
+  shop.pick(row, value)
+  shop.set_available(names.filter(item => item != value), false)
+  expect shop.picks() == [Choice { row, value }]
+  expect shop.outcome() == :available(value)
+}
