@@ -27,6 +27,29 @@ fn click_labeled(edit shop: Picker, row: Size, value: Text, label: Label) {
   shop.pick(shop.rows[row].name, value)
 }
 
+// Restores a saved session, as README.md says to. The stock may have changed since it was saved.
+fn restore(edit shop: Picker, saved: Picker) {
+  proved require shop.picked.is_empty() and shop.rows == saved.rows
+  proved require every before in saved.listings {
+    any listing in shop.listings { listing.values == before.values }
+  }
+
+  // No pick is refused or lost, and each is as old as it was.
+  claim succeeds and shop.picked == saved.picked
+
+  for age, choice in saved.picks() {
+    invariant identical(shop.rows, old shop.rows) and identical(shop.listings, old shop.listings)
+    invariant shop.picked == saved.picked[..age]
+
+    spec next = saved.picked[age]
+    proof selection.rows_differ(saved.picked)
+    prove click.in_other_rows(shop.picked, next.row) == shop.picked
+    prove click.exists_with(shop.listings, shop.picked, next)
+    prove shop.find_row(choice.row) == next.row
+    shop.pick(choice.row, choice.value)
+  }
+}
+
 // Nobody is handed an item that's sold out, or that differs from what the rows show.
 pub proof fn item_is_what_is_shown(shop: Picker, shown: View, item: Text) {
   require is_right_view(shown, shop.rows, shop.listings, shop.picked)

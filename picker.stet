@@ -66,7 +66,10 @@ pub fn Picker.new(take rows: List<Row>, combinations: [Combination]) -> Picker f
 // rows' picks, as few of those as possible are given up, and the older ones in a tie.
 pub fn Picker.pick(edit self, row: Str, value: Str) fails NotFound {
   claim succeeds == (@find_row(row) is some(at) and @has_value(at, value))
-  claim if fails { @picked == old @picked }
+  claim if fails error {
+    @picked == old @picked and @is_right_refusal(error, row, value)
+  }
+
   claim if succeeds and @find_row(row) is some(at) {
     is_right_repair(@picked, @listings, old @picked, Pick { row: at, value })
   }
@@ -81,14 +84,20 @@ pub fn Picker.clear(edit self, row: Str) fails NotFound {
   claim if @find_row(row) is some(at) {
     succeeds and @picked == click.in_other_rows(old @picked, at)
   } else {
-    fails
+    fails :row(row) and @picked == old @picked
   }
+
+  claim identical(self, Picker { ..old self, picked: @picked })
 
   at = @find_row(row) else fail :row(row)
   @picked.retain(pick => pick.row != at)
 }
 
-pub fn Picker.clear_all(edit self) { @picked.clear() }
+pub fn Picker.clear_all(edit self) {
+  claim identical(self, Picker { ..old self, picked: [] })
+
+  @picked.clear()
+}
 
 // Marks every combination of these items as available or sold out. The picks are left alone, even
 // if what they lead to sells out, but the labels and automatic choices follow at once.
@@ -98,6 +107,10 @@ pub fn Picker.set_available(edit self, items: [Text], is_available: Bool) fails 
   }
 
   claim if fails { identical(self, old self) }
+  claim if fails error {
+    error is :item(item) and items.has(item) and every listing in @listings { listing.item != item }
+  }
+
   claim @rows == old @rows and @picked == old @picked and @listings.size == old @listings.size
   claim if succeeds {
     every at, before in old @listings {
@@ -122,6 +135,10 @@ pub fn Picker.set_available(edit self, items: [Text], is_available: Bool) fails 
 // Returns what the person picked, oldest first, without the automatic choices. Picking these in
 // order on a new Picker restores this one.
 pub fn Picker.picks(self) -> List<Choice> {
+  claim result.size == @picked.size and every age, pick in @picked {
+    @find_row(result[age].row) == pick.row and result[age].value == pick.value
+  }
+
   @picked.map(pick => Choice { row: @rows[pick.row].name, value: pick.value })
 }
 
@@ -160,8 +177,17 @@ fn Picker.picks_after(self, row: Str, value: Str) -> List<Pick> fails NotFound {
   answer.picks
 }
 
-fn Picker.find_row(self, name: Str) -> Size? { @rows.find_where(row => row.name == name) }
+fn Picker.find_row(self, name: Str) -> Size? {
+  claim every at, row in @rows { (result == at) == (row.name == name) }
+  claim if result is some(at) { at < @rows.size }
+
+  @rows.find_where(row => row.name == name)
+}
 
 spec fn Picker.has_value(self, row: Size, value: Str) -> Bool {
   any listing in @listings { listing.values[row] == value }
+}
+
+spec fn Picker.is_right_refusal(self, error: NotFound, row: Str, value: Str) -> Bool {
+  error == if @find_row(row) is none { :row(row) } else { :value(Choice { row, value }) }
 }

@@ -132,3 +132,9 @@ pub spec fn is_right_outcome(outcome: Outcome, listings: [Listing], picks: [Pick
     }
   }
 }
+
+pub proof fn rows_differ(picks: [Pick]) {
+  require is_one_per_row(picks)
+
+  claim picks.all_distinct(pick => pick.row)
+}

@@ -35,6 +35,14 @@ test "picks can be taken back" {
   expect shop.picks().is_empty()
 }
 
+test "clearing everything starts over, with the stock as it is now" {
+  var shop = after("Size=S Color=Blue"), fresh = shirts()
+  shop.set_available(["L Green Short"], false)
+  fresh.set_available(["L Green Short"], false)
+  shop.clear_all()
+  expect shop.view() == fresh.view()
+}
+
 test "an unknown name is refused, and changes nothing" {
   var shop = after("Size=S")
   expect shop.pick("Fit", "Slim") fails :row("Fit")
