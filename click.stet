@@ -144,3 +144,31 @@ pub proof fn repair_keeps_one_per_row(
     }
   }
 }
+
+// The rules leave no freedom in a repair, so it can't depend on which target is found first.
+pub proof fn repair_is_unique(
+  a: [Pick],
+  b: [Pick],
+  listings: [Listing],
+  picks: [Pick],
+  clicked: Pick,
+) {
+  require is_right_repair(a, listings, picks, clicked), is_right_repair(b, listings, picks, clicked)
+
+  claim a == b
+
+  others = in_other_rows(picks, clicked.row)
+  prove every best in listings {
+    every rival in listings {
+      if is_best_target(best, listings, others, clicked)
+          and is_best_target(rival, listings, others, clicked) {
+        kept_by(best, others) == kept_by(rival, others)
+      }
+    }
+  } by {
+    repair.ties_keep_the_same(best, rival, others)
+
+    // Without this, the proof takes a long search.
+    filter_same(others, pick => pick.is_in(best), pick => pick.is_in(rival))
+  }
+}

@@ -45,3 +45,12 @@ pub spec fn favors_newer(a: Listing, b: Listing, picks: [Pick]) -> Bool {
     }
   }
 }
+
+// Two targets only tie if they keep the very same picks.
+pub proof fn ties_keep_the_same(a: Listing, b: Listing, picks: [Pick]) {
+  require is_as_close(a, b, picks), is_as_close(b, a, picks)
+
+  claim every pick in picks { pick.is_in(a) == pick.is_in(b) }
+
+  prove picks.find_last_where(pick => pick.is_in(a) != pick.is_in(b)) is none
+}

@@ -24,8 +24,7 @@ pub fn select(listings: [Listing], row_count: Size, picks: [Pick]) -> Selection 
   proved require every listing in listings { listing.values.size == row_count }
 
   claim result.rows.size == row_count
-  claim every row, shown in result.rows { is_right_for_row(shown, listings, picks, row) }
-  claim is_right_outcome(result.outcome, listings, picks)
+  claim is_right_selection(result, listings, picks)
 
   left = possibilities(listings, picks)
   Selection {
@@ -131,6 +130,24 @@ pub spec fn is_right_outcome(outcome: Outcome, listings: [Listing], picks: [Pick
       not is_only_possibility(listing, listings, picks)
     }
   }
+}
+
+pub spec fn is_right_selection(selection: Selection, listings: [Listing], picks: [Pick]) -> Bool {
+  is_right_outcome(selection.outcome, listings, picks)
+    and every row, shown in selection.rows { is_right_for_row(shown, listings, picks, row) }
+}
+
+// The rules leave no freedom in what a list of picks amounts to.
+pub proof fn selection_is_unique(a: Selection, b: Selection, listings: [Listing], picks: [Pick]) {
+  require listings.all_distinct(listing => listing.values), is_one_per_row(picks)
+  require a.rows.size == b.rows.size
+  require is_right_selection(a, listings, picks), is_right_selection(b, listings, picks)
+
+  claim a == b
+
+  rows_differ(picks)
+  prove a.outcome == b.outcome
+  prove every row in 0..a.rows.size { a.rows[row] == b.rows[row] }
 }
 
 pub proof fn rows_differ(picks: [Pick]) {
