@@ -155,3 +155,22 @@ pub proof fn rows_differ(picks: [Pick]) {
 
   claim picks.all_distinct(pick => pick.row)
 }
+
+// The listings that lack one of the picks make no difference, so a caller can leave them out.
+pub proof fn matches_are_enough(
+  selection: Selection,
+  listings: [Listing],
+  offers: [Listing],
+  picks: [Pick],
+) {
+  require every offer in offers { listings.has(offer) }
+  require every listing in listings {
+    if has_all(listing, picks) { offers.has(listing) }
+  }
+
+  require is_right_selection(selection, offers, picks)
+
+  claim is_right_selection(selection, listings, picks)
+
+  prove leads_to_available(listings, picks) == leads_to_available(offers, picks)
+}

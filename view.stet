@@ -1,8 +1,10 @@
 // Puts together all that a screen needs to draw the rows.
 
 import ./catalog { Choice, Listing, Pick, Row }
-import ./click { Label, is_right_label }
-import ./selection { Outcome, Selected, Selection, is_right_for_row, is_right_outcome, select }
+import ./click { Label, is_right_label, is_right_repair }
+import ./selection {
+  Outcome, Selected, Selection, is_right_for_row, is_right_outcome, is_right_selection, select,
+}
 
 pub data View { rows: List<RowView>, outcome: Outcome }
 
@@ -54,7 +56,7 @@ fn options_in(
   now: Selection,
   row: Size,
 ) -> List<Option> {
-  proved require now.rows.size == rows.size
+  proved require now.rows.size == rows.size, is_right_selection(now, listings, picks)
   proved require row < rows.size, every listing in listings { listing.values.size == rows.size }
 
   claim are_right_options(result, rows, listings, picks, row)
@@ -64,14 +66,20 @@ fn options_in(
   var options = List<Option>()
   for at, value in rows[row].values {
     invariant options.map(option => option.value) == in_use(rows[row].values[..at], listings, row)
+    invariant every option in options { is_right_option(option, rows, listings, picks, row) }
 
     offers = groups.get(value) else continue
     clicked = Pick { row, value }
     answer = click.click(offers, picks, clicked)
     proof click.offers_are_enough(listings, offers, picks, clicked, answer)
     next = select(offers, rows.size, answer.picks)
+    prove answer.picks.has(clicked)
+    proof selection.matches_are_enough(next, listings, offers, answer.picks)
     changes = changes_beside(row, rows, now, next)
-    options.push(Option { value, label: answer.label, changes, outcome: next.outcome })
+    spec previewed = next  // The option takes its outcome.
+    option = Option { value, label: answer.label, changes, outcome: next.outcome }
+    proof preview_is_right(option, rows, listings, picks, row, answer.picks, now, previewed)
+    options.push(option)
   }
 
   options
@@ -80,8 +88,12 @@ fn options_in(
 fn changes_beside(clicked_row: Size, rows: [Row], now: Selection, next: Selection) -> List<Change> {
   require now.rows.size == rows.size, next.rows.size == rows.size
 
+  claim result == differences(clicked_row, rows, now, next, rows.size)
+
   var changes = List<Change>()
   for row, before in now.rows {
+    invariant changes == differences(clicked_row, rows, now, next, row)
+
     after = next.rows[row]
     if row != clicked_row and before != after {
       changes.push(Change { row: rows[row].name, before, after })
@@ -128,11 +140,84 @@ pub spec fn are_right_options(
   row: Size,
 ) -> Bool {
   options.map(option => option.value) == in_use(rows[row].values, listings, row)
-    and every option in options {
-      is_right_label(option.label, listings, picks, Pick { row, value: option.value })
-    }
+    and every option in options { is_right_option(option, rows, listings, picks, row) }
+}
+
+pub spec fn is_right_option(
+  option: Option,
+  rows: [Row],
+  listings: [Listing],
+  picks: [Pick],
+  row: Size,
+) -> Bool {
+  is_right_label(option.label, listings, picks, Pick { row, value: option.value })
+    and is_right_preview(option, rows, listings, picks, row)
+}
+
+// The preview compares what the picks amount to now with what they would after the click's repair.
+pub spec fn is_right_preview(
+  option: Option,
+  rows: [Row],
+  listings: [Listing],
+  picks: [Pick],
+  row: Size,
+) -> Bool {
+  opaque
+
+  any repaired: List<Pick> {
+    is_right_repair(repaired, listings, picks, Pick { row, value: option.value })
+      and any now: Selection {
+        is_right_selection(now, listings, picks) and any next: Selection {
+          is_right_selection(next, listings, repaired) and describes(option, rows, row, now, next)
+        }
+      }
+  }
+}
+
+pub spec fn describes(
+  option: Option,
+  rows: [Row],
+  row: Size,
+  now: Selection,
+  next: Selection,
+) -> Bool {
+  now.rows.size == rows.size
+    and next.rows.size == rows.size
+    and option.outcome == next.outcome
+    and option.changes == differences(row, rows, now, next, rows.size)
+}
+
+// A change for each of the first `count` rows that differs, apart from the one that's clicked.
+pub spec fn differences(
+  clicked_row: Size,
+  rows: [Row],
+  now: Selection,
+  next: Selection,
+  count: Int,
+) -> [Change] {
+  range_list(0, count)
+    .filter(row => row != clicked_row and now.rows[row] != next.rows[row])
+    .map(row => Change { row: rows[row].name, before: now.rows[row], after: next.rows[row] })
 }
 
 pub spec fn in_use(values: [Text], listings: [Listing], row: Size) -> [Text] {
   values.filter(value => any listing in listings { listing.values.get(row) == value })
+}
+
+// Names the values that `is_right_preview` says exist.
+proof fn preview_is_right(
+  option: Option,
+  rows: [Row],
+  listings: [Listing],
+  picks: [Pick],
+  row: Size,
+  repaired: List<Pick>,
+  now: Selection,
+  next: Selection,
+) {
+  require is_right_repair(repaired, listings, picks, Pick { row, value: option.value })
+  require is_right_selection(now, listings, picks), is_right_selection(next, listings, repaired)
+  require describes(option, rows, row, now, next)
+
+  claim is_right_preview(option, rows, listings, picks, row)
 }
