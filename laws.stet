@@ -27,6 +27,41 @@ fn click_labeled(edit shop: Picker, row: Size, value: Text, label: Label) {
   shop.pick(shop.rows[row].name, value)
 }
 
+// Clicks on an option of the view `before`, and returns the view that the person sees next.
+fn click_previewed(edit shop: Picker, before: View, row: Size, option: Option) -> View {
+  proved require is_right_view(before, shop.rows, shop.listings, shop.picked)
+  proved require row < before.rows.size and before.rows[row].options.has(option)
+
+  // Whatever is offered can be clicked, and is then shown as picked.
+  claim succeeds and is_right_view(result, shop.rows, shop.listings, shop.picked)
+  claim succeeds and result.rows[row].selected == :picked(option.value)
+
+  // The preview had the outcome, and listed just the other rows that changed, in order.
+  claim succeeds and describes(option, shop.rows, row, selection_in(before), selection_in(result))
+
+  // No pick in another row is lost without a warning, and no warning is a false alarm.
+  claim every choice: Choice {
+    option.gives_up().has(choice)
+      == view.is_lost(choice, shop.rows, old shop.picked, shop.picked, row)
+  }
+
+  spec picks = shop.picked
+  prove before.rows[row].options.map(offered => offered.value).has(option.value)
+  prove shop.has_value(row, option.value)
+  shop.pick(before.rows[row].name, option.value)
+  after = shop.view()
+  spec now = selection_in(before)
+  spec next = selection_in(after)
+  prove shop.picked.has(Pick { row, value: option.value })
+  proof selection.picks_are_shown(next, shop.listings, shop.picked)
+  proof view.preview_comes_true(
+    option, shop.rows, shop.listings, picks, row, shop.picked, now, next,
+  )
+  proof selection.picks_are_shown(now, shop.listings, picks)
+  proof view.warnings_come_true(option, shop.rows, picks, row, shop.picked, now, next)
+  after
+}
+
 // Restores a saved session, as README.md says to. The stock may have changed since it was saved.
 fn restore(edit shop: Picker, saved: Picker) {
   proved require shop.picked.is_empty() and shop.rows == saved.rows

@@ -10,7 +10,7 @@ part laws
 import ./catalog { Listing, Pick }
 import ./click { is_right_repair }
 import ./selection { has_all, is_one_per_row, is_right_outcome }
-import ./view { is_right_view, ruled_out, view_of }
+import ./view { describes, is_right_view, ruled_out, selection_in, view_of }
 
 pub type Row = catalog.Row
 pub type Combination = catalog.Combination

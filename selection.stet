@@ -137,6 +137,20 @@ pub spec fn is_right_selection(selection: Selection, listings: [Listing], picks:
     and every row, shown in selection.rows { is_right_for_row(shown, listings, picks, row) }
 }
 
+pub spec fn shows_picks(selection: Selection, picks: [Pick]) -> Bool {
+  every row, shown in selection.rows {
+    every value: Text { (shown == :picked(value)) == picks.has(Pick { row, value }) }
+  }
+}
+
+pub proof fn picks_are_shown(selection: Selection, listings: [Listing], picks: [Pick]) {
+  require is_right_selection(selection, listings, picks), is_one_per_row(picks)
+
+  claim shows_picks(selection, picks)
+
+  rows_differ(picks)
+}
+
 // The rules leave no freedom in what a list of picks amounts to.
 pub proof fn selection_is_unique(a: Selection, b: Selection, listings: [Listing], picks: [Pick]) {
   require listings.all_distinct(listing => listing.values), is_one_per_row(picks)

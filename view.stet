@@ -1,5 +1,7 @@
 // Puts together all that a screen needs to draw the rows.
 
+part proofs/view
+
 import ./catalog { Choice, Listing, Pick, Row }
 import ./click { Label, is_right_label, is_right_repair }
 import ./selection {
@@ -27,6 +29,9 @@ pub fn RowView.option(self, value: Str) -> read Option? {
 
 // Returns the picks that a click would give up.
 pub fn Option.gives_up(self) -> List<Choice> {
+  claim result.size == @changes.count(change => change.before is :picked(_))
+  claim every choice: Choice { result.has(choice) == warns_of(self, choice) }
+
   @changes.filter_map(change => {
     :picked(value) = change.before else return none
     Choice { row: change.row, value }
@@ -195,29 +200,40 @@ pub spec fn differences(
   next: Selection,
   count: Int,
 ) -> [Change] {
-  range_list(0, count)
-    .filter(row => row != clicked_row and now.rows[row] != next.rows[row])
+  changed_rows(clicked_row, now, next, count)
     .map(row => Change { row: rows[row].name, before: now.rows[row], after: next.rows[row] })
+}
+
+pub spec fn changed_rows(clicked_row: Size, now: Selection, next: Selection, count: Int) -> [Int] {
+  range_list(0, count).filter(row => row != clicked_row and now.rows[row] != next.rows[row])
+}
+
+pub spec fn warns_of(option: Option, choice: Choice) -> Bool {
+  any change in option.changes {
+    change.row == choice.row and change.before == :picked(choice.value)
+  }
+}
+
+// The choice was picked in a row other than the clicked one, and no longer is.
+pub spec fn is_lost(
+  choice: Choice,
+  rows: [Row],
+  before: [Pick],
+  after: [Pick],
+  clicked_row: Size,
+) -> Bool {
+  any row, named in rows {
+    row != clicked_row
+      and named.name == choice.row
+      and before.has(Pick { row, value: choice.value })
+      and not after.has(Pick { row, value: choice.value })
+  }
+}
+
+pub spec fn selection_in(view: View) -> Selection {
+  Selection { rows: view.rows.map(row => row.selected), outcome: view.outcome }
 }
 
 pub spec fn in_use(values: [Text], listings: [Listing], row: Size) -> [Text] {
   values.filter(value => any listing in listings { listing.values.get(row) == value })
-}
-
-// Names the values that `is_right_preview` says exist.
-proof fn preview_is_right(
-  option: Option,
-  rows: [Row],
-  listings: [Listing],
-  picks: [Pick],
-  row: Size,
-  repaired: List<Pick>,
-  now: Selection,
-  next: Selection,
-) {
-  require is_right_repair(repaired, listings, picks, Pick { row, value: option.value })
-  require is_right_selection(now, listings, picks), is_right_selection(next, listings, repaired)
-  require describes(option, rows, row, now, next)
-
-  claim is_right_preview(option, rows, listings, picks, row)
 }

@@ -1,0 +1,96 @@
+// Lemmas about previews.
+
+part of view
+
+// Names the values that `is_right_preview` says exist.
+proof fn preview_is_right(
+  option: Option,
+  rows: [Row],
+  listings: [Listing],
+  picks: [Pick],
+  row: Size,
+  repaired: List<Pick>,
+  now: Selection,
+  next: Selection,
+) {
+  require is_right_repair(repaired, listings, picks, Pick { row, value: option.value })
+  require is_right_selection(now, listings, picks), is_right_selection(next, listings, repaired)
+  require describes(option, rows, row, now, next)
+
+  claim is_right_preview(option, rows, listings, picks, row)
+}
+
+// A preview describes any repair and selections that follow the rules, since there's only one of
+// each.
+pub proof fn preview_comes_true(
+  option: Option,
+  rows: [Row],
+  listings: [Listing],
+  picks: [Pick],
+  row: Size,
+  repaired: [Pick],
+  now: Selection,
+  next: Selection,
+) {
+  require listings.all_distinct(listing => listing.values), selection.is_one_per_row(picks)
+  require is_right_preview(option, rows, listings, picks, row)
+  require is_right_repair(repaired, listings, picks, Pick { row, value: option.value })
+  require now.rows.size == rows.size, is_right_selection(now, listings, picks)
+  require next.rows.size == rows.size, is_right_selection(next, listings, repaired)
+
+  claim describes(option, rows, row, now, next)
+
+  clicked = Pick { row, value: option.value }
+  click.repair_keeps_one_per_row(repaired, listings, picks, clicked)
+  prove every other: List<Pick> {
+    if is_right_repair(other, listings, picks, clicked) { other == repaired }
+  } by {
+    click.repair_is_unique(other, repaired, listings, picks, clicked)
+  }
+
+  prove every other: Selection {
+    if other.rows.size == rows.size and is_right_selection(other, listings, picks) { other == now }
+  } by {
+    selection.selection_is_unique(other, now, listings, picks)
+  }
+
+  prove every other: Selection {
+    if other.rows.size == rows.size and is_right_selection(other, listings, repaired) {
+      other == next
+    }
+  } by {
+    selection.selection_is_unique(other, next, listings, repaired)
+  }
+}
+
+pub proof fn warnings_come_true(
+  option: Option,
+  rows: [Row],
+  picks: [Pick],
+  row: Size,
+  repaired: [Pick],
+  now: Selection,
+  next: Selection,
+) {
+  require describes(option, rows, row, now, next)
+  require selection.shows_picks(now, picks), selection.shows_picks(next, repaired)
+
+  claim every choice: Choice {
+    warns_of(option, choice) == is_lost(choice, rows, picks, repaired, row)
+  }
+
+  changed = changed_rows(row, now, next, rows.size)
+  prove every at in 0..rows.size {
+    changed.has(at) == (at != row and now.rows[at] != next.rows[at])
+  } by {
+    prove range_list(0, rows.size)[at] == at
+  }
+
+  prove every at in changed {
+    option.changes.has(Change { row: rows[at].name, before: now.rows[at], after: next.rows[at] })
+  }
+
+  prove every choice: Choice {
+    if warns_of(option, choice) { is_lost(choice, rows, picks, repaired, row) }
+  }
+}
