@@ -52,6 +52,13 @@ pub spec fn is_available_anywhere(listings: [Listing], clicked: Pick) -> Bool {
   any listing in listings { clicked.is_in(listing) and listing.is_available }
 }
 
+pub spec fn is_compatible(listings: [Listing], picks: [Pick], clicked: Pick) -> Bool {
+  others = in_other_rows(picks, clicked.row)
+  any listing in listings {
+    clicked.is_in(listing) and has_all(listing, others) and listing.is_available
+  }
+}
+
 pub spec fn is_right_label(
   label: Label,
   listings: [Listing],
@@ -59,13 +66,10 @@ pub spec fn is_right_label(
   clicked: Pick,
 ) -> Bool {
   others = in_other_rows(picks, clicked.row)
-  is_compatible = any listing in listings {
-    clicked.is_in(listing) and has_all(listing, others) and listing.is_available
-  }
-
   is_conflict =
     not exists_with(listings, others, clicked) and is_available_anywhere(listings, clicked)
-  (label == :compatible) == is_compatible and (label == :conflict) == is_conflict
+  (label == :compatible) == is_compatible(listings, picks, clicked)
+    and (label == :conflict) == is_conflict
 }
 
 // A repair only aims for something that's sold out if the value isn't available anywhere.

@@ -10,7 +10,7 @@ part laws
 import ./catalog { Listing, Pick }
 import ./click { is_right_repair }
 import ./selection { has_all, is_one_per_row, is_right_outcome }
-import ./view { describes, is_right_view, ruled_out, selection_in, view_of }
+import ./view { describes, is_right_view, is_ruled_out, ruled_out, selection_in, view_of }
 
 pub type Row = catalog.Row
 pub type Combination = catalog.Combination
@@ -152,7 +152,20 @@ pub fn Picker.view(self) -> View {
 // Returns the values that are compatible now, and wouldn't be after a click on this one. It costs
 // as much as two views, so call it for the value under the pointer and not for all of them.
 pub fn Picker.rules_out(self, row: Str, value: Str) -> List<Choice> fails NotFound {
-  ruled_out(@view(), view_of(@rows, @listings, @picks_after(row, value)))
+  claim succeeds == (@find_row(row) is some(at) and @has_value(at, value))
+  claim if fails error { @is_right_refusal(error, row, value) }
+  claim if succeeds {
+    every choice: Choice {
+      result.has(choice)
+        == is_ruled_out(choice, @rows, @listings, @picked, @picks_after(row, value))
+    }
+  }
+
+  repaired = @picks_after(row, value)
+  now = @view()
+  next = view_of(@rows, @listings, repaired)
+  proof view.labels_show_what_is_ruled_out(now, next, @rows, @listings, @picked, repaired)
+  ruled_out(now, next)
 }
 
 // Returns where the picks lead, with the item once every row has a value.

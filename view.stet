@@ -3,7 +3,7 @@
 part proofs/view
 
 import ./catalog { Choice, Listing, Pick, Row }
-import ./click { Label, is_right_label, is_right_repair }
+import ./click { Label, is_compatible, is_right_label, is_right_repair }
 import ./selection {
   Outcome, Selected, Selection, is_right_for_row, is_right_outcome, is_right_selection, select,
 }
@@ -113,9 +113,26 @@ pub fn ruled_out(now: View, next: View) -> List<Choice> {
   proved require now.rows.size == next.rows.size
   proved require every row, shown in now.rows { shown.options.size == next.rows[row].options.size }
 
+  claim every choice: Choice {
+    result.has(choice) == any row in 0..now.rows.size {
+      loses(now.rows[row], next.rows[row], choice, now.rows[row].options.size)
+    }
+  }
+
   var lost = List<Choice>()
   for row, shown in now.rows {
+    invariant every choice: Choice {
+      lost.has(choice) == any done in 0..row {
+        loses(now.rows[done], next.rows[done], choice, now.rows[done].options.size)
+      }
+    }
+
+    spec earlier = lost
     for at, option in shown.options {
+      invariant every choice: Choice {
+        lost.has(choice) == (earlier.has(choice) or loses(shown, next.rows[row], choice, at))
+      }
+
       if option.label == :compatible and next.rows[row].options[at].label != :compatible {
         lost.push(Choice { row: shown.name, value: option.value })
       }
@@ -236,4 +253,27 @@ pub spec fn selection_in(view: View) -> Selection {
 
 pub spec fn in_use(values: [Text], listings: [Listing], row: Size) -> [Text] {
   values.filter(value => any listing in listings { listing.values.get(row) == value })
+}
+
+// The choice is among the row's first `count` options, and its label stops being compatible.
+pub spec fn loses(now: RowView, next: RowView, choice: Choice, count: Int) -> Bool {
+  now.name == choice.row and any at in 0..count {
+    now.options[at].value == choice.value
+      and now.options[at].label == :compatible
+      and next.options[at].label != :compatible
+  }
+}
+
+pub spec fn is_ruled_out(
+  choice: Choice,
+  rows: [Row],
+  listings: [Listing],
+  before: [Pick],
+  after: [Pick],
+) -> Bool {
+  any row, named in rows {
+    named.name == choice.row
+      and is_compatible(listings, before, Pick { row, value: choice.value })
+      and not is_compatible(listings, after, Pick { row, value: choice.value })
+  }
 }

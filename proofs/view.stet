@@ -1,4 +1,4 @@
-// Lemmas about previews.
+// Lemmas about previews, and what a click rules out.
 
 part of view
 
@@ -92,5 +92,57 @@ pub proof fn warnings_come_true(
 
   prove every choice: Choice {
     if warns_of(option, choice) { is_lost(choice, rows, picks, repaired, row) }
+  }
+}
+
+pub proof fn labels_show_what_is_ruled_out(
+  now: View,
+  next: View,
+  rows: [Row],
+  listings: [Listing],
+  before: [Pick],
+  after: [Pick],
+) {
+  require every listing in listings { catalog.are_listed(listing.values, rows) }
+  require is_right_view(now, rows, listings, before), is_right_view(next, rows, listings, after)
+
+  claim every row, shown in now.rows { shown.options.size == next.rows[row].options.size }
+  claim every choice: Choice {
+    is_ruled_out(choice, rows, listings, before, after) == any row in 0..now.rows.size {
+      loses(now.rows[row], next.rows[row], choice, now.rows[row].options.size)
+    }
+  }
+
+  prove every choice: Choice {
+    every row in 0..rows.size {
+      loses(now.rows[row], next.rows[row], choice, now.rows[row].options.size)
+        == (rows[row].name == choice.row
+          and is_compatible(listings, before, Pick { row, value: choice.value })
+          and not is_compatible(listings, after, Pick { row, value: choice.value }))
+    }
+  } by {
+    labels_line_up(now.rows[row].options, rows, listings, before, row)
+    labels_line_up(next.rows[row].options, rows, listings, after, row)
+    prove if is_compatible(listings, before, Pick { row, value: choice.value }) {
+      in_use(rows[row].values, listings, row).has(choice.value)
+    }
+  }
+}
+
+// Whatever is picked, each value has the same position among its row's options.
+proof fn labels_line_up(
+  options: [Option],
+  rows: [Row],
+  listings: [Listing],
+  picks: [Pick],
+  row: Size,
+) {
+  require row < rows.size, are_right_options(options, rows, listings, picks, row)
+
+  spec values = in_use(rows[row].values, listings, row)
+
+  claim options.size == values.size and every at, value in values {
+    options[at].value == value
+      and (options[at].label == :compatible) == is_compatible(listings, picks, Pick { row, value })
   }
 }
