@@ -24,6 +24,8 @@ fn click_labeled(edit shop: Picker, row: Size, value: Text, label: Label) {
       == every pick in old shop.picked { pick.row == row or shop.picked.has(pick) }
   }
 
+  spec others = click.in_other_rows(shop.picked, row)
+  prove every pick in shop.picked { pick.row == row or others.has(pick) }
   shop.pick(shop.rows[row].name, value)
 }
 
@@ -85,13 +87,30 @@ fn restore(edit shop: Picker, saved: Picker) {
   }
 }
 
-// Nobody is handed an item that's sold out, or that differs from what the rows show.
+// Nothing that's available with the clicked value would have let the person keep more picks.
+internal proof fn no_pick_is_lost_needlessly(
+  shop: Picker,
+  clicked: Pick,
+  after: [Pick],
+  rival: Listing,
+) {
+  require is_right_repair(after, shop.listings, shop.picked, clicked)
+  require shop.listings.has(rival), rival.is_available, clicked.is_in(rival)
+
+  spec others = click.in_other_rows(shop.picked, clicked.row)
+
+  claim after.size >= others.count(pick => pick.is_in(rival)) + 1
+}
+
+// Nobody is told of an item that differs from what the rows show, or is misled about its stock.
 pub proof fn item_is_what_is_shown(shop: Picker, shown: View, item: Text) {
   require is_right_view(shown, shop.rows, shop.listings, shop.picked)
-  require shown.outcome == :available(item)
+  require shown.outcome == :available(item) or shown.outcome == :sold_out(item)
 
   claim any listing in shop.listings {
-    listing.item == item and listing.is_available and shows(shown, listing)
+    listing.item == item
+      and listing.is_available == (shown.outcome is :available(_))
+      and shows(shown, listing)
   }
 
   prove every only in shop.listings {
@@ -101,6 +120,45 @@ pub proof fn item_is_what_is_shown(shop: Picker, shown: View, item: Text) {
       selection.is_forced(only.values[row], shop.listings, shop.picked, row)
     }
   }
+}
+
+// Rows that show a combination always resolve to its item, so they can't stand for two.
+pub proof fn what_is_shown_is_the_item(shop: Picker, shown: View, listing: Listing) {
+  require is_right_view(shown, shop.rows, shop.listings, shop.picked)
+  require shop.listings.has(listing), shows(shown, listing)
+
+  claim shown.outcome
+    == if listing.is_available { :available(listing.item) } else { :sold_out(listing.item) }
+
+  prove every other in shop.listings {
+    if selection.is_possible(other, shop.listings, shop.picked) { other.values == listing.values }
+  } by {
+    prove every row in 0..shop.rows.size { other.values[row] == listing.values[row] }
+  }
+
+  prove selection.is_only_possibility(listing, shop.listings, shop.picked)
+}
+
+// A row is never filled in while it offers another value that's compatible.
+pub proof fn automatic_choice_hides_nothing(shop: Picker, shown: View, row: Size, value: Text) {
+  require is_right_view(shown, shop.rows, shop.listings, shop.picked)
+  require row < shown.rows.size and shown.rows[row].selected == :automatic(value)
+
+  claim every option in shown.rows[row].options {
+    option.value == value or option.label != :compatible
+  }
+
+  prove click.in_other_rows(shop.picked, row) == shop.picked
+}
+
+// Whatever is picked, every value of every combination is there to be clicked.
+pub proof fn every_value_is_offered(shop: Picker, shown: View, listing: Listing, row: Size) {
+  require is_right_view(shown, shop.rows, shop.listings, shop.picked)
+  require shop.listings.has(listing), row < shown.rows.size
+
+  claim any option in shown.rows[row].options { option.value == listing.values[row] }
+
+  prove view.in_use(shop.rows[row].values, shop.listings, row).has(listing.values[row])
 }
 
 pub spec fn shows(shown: View, listing: Listing) -> Bool {
