@@ -49,6 +49,8 @@ pub type Picker { rows: List<Row>, listings: List<Listing>, picked: List<Pick> }
 
 // Starts with nothing picked.
 pub fn Picker.new(take rows: List<Row>, combinations: [Combination]) -> Picker fails CatalogError {
+  claim never panics
+  claim terminates
   claim succeeds == catalog.is_valid(old rows, combinations)
   claim if fails error { catalog.is_real_fault(error, old rows, combinations) }
   claim if succeeds {
@@ -65,6 +67,8 @@ pub fn Picker.new(take rows: List<Row>, combinations: [Combination]) -> Picker f
 // Makes this value the newest pick, whatever its label. If it doesn't exist together with the other
 // rows' picks, as few of those as possible are given up, and the older ones in a tie.
 pub fn Picker.pick(edit self, row: Str, value: Str) fails NotFound {
+  claim never panics
+  claim terminates
   claim succeeds == (@find_row(row) is some(at) and @has_value(at, value))
   claim if fails error {
     @picked == old @picked and @is_right_refusal(error, row, value)
@@ -81,6 +85,8 @@ pub fn Picker.pick(edit self, row: Str, value: Str) fails NotFound {
 
 // Takes back a row's pick, if it has one. The row is filled in again if it has one possibility.
 pub fn Picker.clear(edit self, row: Str) fails NotFound {
+  claim never panics
+  claim terminates
   claim if @find_row(row) is some(at) {
     succeeds and @picked == click.in_other_rows(old @picked, at)
   } else {
@@ -94,6 +100,8 @@ pub fn Picker.clear(edit self, row: Str) fails NotFound {
 }
 
 pub fn Picker.clear_all(edit self) {
+  claim never panics
+  claim terminates
   claim identical(self, Picker { ..old self, picked: [] })
 
   @picked.clear()
@@ -102,6 +110,8 @@ pub fn Picker.clear_all(edit self) {
 // Marks every combination of these items as available or sold out. The picks are left alone, even
 // if what they lead to sells out, but the labels and automatic choices follow at once.
 pub fn Picker.set_available(edit self, items: [Text], is_available: Bool) fails NotFound {
+  claim never panics
+  claim terminates
   claim succeeds == every item in items {
     any listing in old @listings { listing.item == item }
   }
@@ -135,6 +145,8 @@ pub fn Picker.set_available(edit self, items: [Text], is_available: Bool) fails 
 // Returns what the person picked, oldest first, without the automatic choices. Picking these in
 // order on a new Picker restores this one.
 pub fn Picker.picks(self) -> List<Choice> {
+  claim never panics
+  claim terminates
   claim result.size == @picked.size and every age, pick in @picked {
     @find_row(result[age].row) == pick.row and result[age].value == pick.value
   }
@@ -144,6 +156,8 @@ pub fn Picker.picks(self) -> List<Choice> {
 
 // Returns each row with what's chosen in it, and a label and a preview for each of its values.
 pub fn Picker.view(self) -> View {
+  claim never panics
+  claim terminates
   claim is_right_view(result, @rows, @listings, @picked)
 
   view_of(@rows, @listings, @picked)
@@ -152,6 +166,8 @@ pub fn Picker.view(self) -> View {
 // Returns the values that are compatible now, and wouldn't be after a click on this one. It costs
 // as much as two views, so call it for the value under the pointer and not for all of them.
 pub fn Picker.rules_out(self, row: Str, value: Str) -> List<Choice> fails NotFound {
+  claim never panics
+  claim terminates
   claim succeeds == (@find_row(row) is some(at) and @has_value(at, value))
   claim if fails error { @is_right_refusal(error, row, value) }
   claim if succeeds {
@@ -170,6 +186,8 @@ pub fn Picker.rules_out(self, row: Str, value: Str) -> List<Choice> fails NotFou
 
 // Returns where the picks lead, with the item once every row has a value.
 pub fn Picker.outcome(self) -> Outcome {
+  claim never panics
+  claim terminates
   claim is_right_outcome(result, @listings, @picked)
 
   selection.select(@listings, @rows.size, @picked).outcome

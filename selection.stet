@@ -14,6 +14,12 @@ pub type Outcome = undecided | available(Text) | sold_out(Text?)
 pub data Selection { rows: List<Selected>, outcome: Outcome }
 
 pub fn Selected.value(self) -> Str? {
+  claim if result is some(value) {
+    self == :picked(value) or self == :automatic(value)
+  } else {
+    self == :empty
+  }
+
   match self {
     :empty => none
     :picked(value) | :automatic(value) => value

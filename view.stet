@@ -21,9 +21,23 @@ pub data Option { value: Text, label: Label, changes: List<Change>, outcome: Out
 // If `before` is `picked`, that pick is given up. Otherwise an automatic choice comes or goes.
 pub data Change { row: Text, before: Selected, after: Selected }
 
-pub fn View.row(self, name: Str) -> read RowView? { @rows.first_where(row => row.name == name) }
+pub fn View.row(self, name: Str) -> read RowView? {
+  claim if result is some(found) {
+    found.name == name and @rows.has(found)
+  } else {
+    every row in @rows { row.name != name }
+  }
+
+  @rows.first_where(row => row.name == name)
+}
 
 pub fn RowView.option(self, value: Str) -> read Option? {
+  claim if result is some(found) {
+    found.value == value and @options.has(found)
+  } else {
+    every option in @options { option.value != value }
+  }
+
   @options.first_where(option => option.value == value)
 }
 
