@@ -47,3 +47,12 @@ test "a refusal says where the mistake is" {
   error = CatalogError.unlisted_value(3, Choice { row: "Color", value: "Rde" })
   expect "{error}" == `combination 3 has "Rde", which the row "Color" doesn't list`
 }
+
+fn message(error: CatalogError) -> Text { "{error}" }
+
+test message {
+  :repeated_row("Size")                               => `two rows are named "Size"`
+  :repeated_value(Choice { row: "Size", value: "S" }) => `the row "Size" lists "S" twice`
+  :wrong_value_count(2)                               => "combination 2 doesn't have one value for each row"
+  :repeated_combination(2)                            => "combination 2 has the same values as an earlier one"
+}

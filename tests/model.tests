@@ -96,6 +96,12 @@ fn Model.rules_out(self, clicked: Choice) -> List<Choice> {
     .filter(choice => @label(choice) == :compatible and next.label(choice) != :compatible)
 }
 
+fn Model.gives_up(self, clicked: Choice) -> List<Choice> {
+  next = @after(clicked)
+  lost = @picks.filter(pick => pick.row != clicked.row and not next.picks.has(pick))
+  @rows.flat_map(row => lost.filter(pick => pick.row == row.name))
+}
+
 // Takes a click in both, and compares what they said beforehand and where they end up.
 fn click_both(edit real: Picker, edit model: Model, clicked: Choice) {
   if not model.exists([clicked]) {
@@ -104,6 +110,8 @@ fn click_both(edit real: Picker, edit model: Model, clicked: Choice) {
   }
 
   expect real.rules_out(clicked.row, clicked.value) == model.rules_out(clicked)
+  option = real.view().row(clicked.row)?.option(clicked.value) else panic("it wasn't offered")
+  expect option.gives_up() == model.gives_up(clicked)
   real.pick(clicked.row, clicked.value)
   model = model.after(clicked)
   expect real.picks() == model.picks
@@ -150,8 +158,13 @@ fn take_random_step(edit real: Picker, edit model: Model, edit rng: random.Rng) 
   }
 }
 
-test "random sessions agree with the model" {
-  var rng = random.new(each(0..150))
+test "random sessions agree with the model" { compare_session(each(0..150)) }
+
+// The seed is generated, so `stet test --for` keeps finding new sessions.
+test "generated sessions agree with the model" (seed: u32) { compare_session(seed) }
+
+fn compare_session(seed: Int) {
+  var rng = random.new(seed)
   var model = random_model(edit rng)
   var real = Picker(model.rows, model.combinations)
   for _ in 0..20 {
@@ -164,6 +177,10 @@ test "random sessions agree with the model" {
   var restored = Picker(model.rows, model.combinations)
   for choice in real.picks() { restored.pick(choice.row, choice.value) }
   expect restored.view() == real.view()
+  expect restored.picks() == real.picks()
+
+  real.clear_all()
+  expect real.view() == Model { ..model, picks: [] }.view()
 }
 
 type Cell = missing | available | sold_out

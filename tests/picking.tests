@@ -1,4 +1,4 @@
-import picker { Choice, Combination, Picker, Row }
+import picker { Choice, Combination, NotFound, Picker, Row }
 import ./shop { after, shirts, spelled }
 
 test "picks resolve the item in any order" {
@@ -50,6 +50,13 @@ test "an unknown name is refused, and changes nothing" {
   value = each("XS", "XL", "Red")
   expect shop.pick("Size", value) fails :value(Choice { row: "Size", value })
   expect spelled(shop.picks()) == "Size=S"
+}
+
+test "a refusal says which name is unknown" {
+  expect NotFound.row("Fit").text() == `no row is named "Fit"`
+  expect NotFound.item("hat").text() == `no combination is the item "hat"`
+  expect NotFound.value(Choice { row: "Size", value: "XL" }).text()
+    == `no combination has "XL" in the row "Size"`
 }
 
 test "a product with no options is resolved from the start" {

@@ -10,6 +10,15 @@ test "picks stay when their item sells out, and resolve again when it's back" {
   expect shop.outcome() == :available("M Red Long")
 }
 
+test "a session is restored in full, even if its item has sold out since" {
+  saved = after("Sleeve=Long Size=M Color=Red").picks()
+  var shop = after("")
+  shop.set_available(["M Red Long"], false)
+  for choice in saved { shop.pick(choice.row, choice.value) }
+  expect shop.picks() == saved
+  expect shop.outcome() == :sold_out("M Red Long")
+}
+
 test "an automatic choice is withdrawn when a restock gives its row another possibility" {
   var shop = after("Color=Blue Sleeve=Short")
   expect shop.view().rows[0].selected == :automatic("M")
