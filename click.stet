@@ -141,7 +141,6 @@ pub proof fn repair_keeps_one_per_row(
   claim is_one_per_row(after)
 
   others = in_other_rows(picks, clicked.row)
-  prove is_one_per_row(others + [clicked])
   prove every best in listings { is_one_per_row(kept_by(best, others) + [clicked]) } by {
     prove every row: Size {
       kept_by(best, others).count(pick => pick.row == row) <= others.count(pick => pick.row == row)

@@ -48,18 +48,14 @@ fn click_previewed(edit shop: Picker, before: View, row: Size, option: Option) -
   }
 
   spec picks = shop.picked
-  prove before.rows[row].options.map(offered => offered.value).has(option.value)
-  prove shop.has_value(row, option.value)
   shop.pick(before.rows[row].name, option.value)
   after = shop.view()
   spec now = selection_in(before)
   spec next = selection_in(after)
-  prove shop.picked.has(Pick { row, value: option.value })
   proof selection.picks_are_shown(next, shop.listings, shop.picked)
   proof view.preview_comes_true(
     option, shop.rows, shop.listings, picks, row, shop.picked, now, next,
   )
-  proof selection.picks_are_shown(now, shop.listings, picks)
   proof view.warnings_come_true(option, shop.rows, picks, row, shop.picked, now, next)
   after
 }
@@ -75,14 +71,12 @@ fn restore(edit shop: Picker, saved: Picker) {
   claim succeeds and shop.picked == saved.picked
 
   for age, choice in saved.picks() {
-    invariant identical(shop.rows, old shop.rows) and identical(shop.listings, old shop.listings)
     invariant shop.picked == saved.picked[..age]
 
     spec next = saved.picked[age]
     proof selection.rows_differ(saved.picked)
     prove click.in_other_rows(shop.picked, next.row) == shop.picked
     prove click.exists_with(shop.listings, shop.picked, next)
-    prove shop.find_row(choice.row) == next.row
     shop.pick(choice.row, choice.value)
   }
 }
@@ -132,11 +126,7 @@ pub proof fn what_is_shown_is_the_item(shop: Picker, shown: View, listing: Listi
 
   prove every other in shop.listings {
     if selection.is_possible(other, shop.listings, shop.picked) { other.values == listing.values }
-  } by {
-    prove every row in 0..shop.rows.size { other.values[row] == listing.values[row] }
   }
-
-  prove selection.is_only_possibility(listing, shop.listings, shop.picked)
 }
 
 // A row is never filled in while it offers another value that's compatible.

@@ -52,5 +52,6 @@ pub proof fn ties_keep_the_same(a: Listing, b: Listing, picks: [Pick]) {
 
   claim every pick in picks { pick.is_in(a) == pick.is_in(b) }
 
+  // The newest pick in dispute would have settled the tie.
   prove picks.find_last_where(pick => pick.is_in(a) != pick.is_in(b)) is none
 }

@@ -153,8 +153,6 @@ pub proof fn picks_are_shown(selection: Selection, listings: [Listing], picks: [
   require is_right_selection(selection, listings, picks), is_one_per_row(picks)
 
   claim shows_picks(selection, picks)
-
-  rows_differ(picks)
 }
 
 // The rules leave no freedom in what a list of picks amounts to.
@@ -164,10 +162,6 @@ pub proof fn selection_is_unique(a: Selection, b: Selection, listings: [Listing]
   require is_right_selection(a, listings, picks), is_right_selection(b, listings, picks)
 
   claim a == b
-
-  rows_differ(picks)
-  prove a.outcome == b.outcome
-  prove every row in 0..a.rows.size { a.rows[row] == b.rows[row] }
 }
 
 pub proof fn rows_differ(picks: [Pick]) {
@@ -191,6 +185,4 @@ pub proof fn matches_are_enough(
   require is_right_selection(selection, offers, picks)
 
   claim is_right_selection(selection, listings, picks)
-
-  prove leads_to_available(listings, picks) == leads_to_available(offers, picks)
 }

@@ -92,7 +92,7 @@ fn options_in(
     answer = click.click(offers, picks, clicked)
     proof click.offers_are_enough(listings, offers, picks, clicked, answer)
     next = select(offers, rows.size, answer.picks)
-    prove answer.picks.has(clicked)
+    prove answer.picks.has(clicked)  // So no listing outside the group matches these picks.
     proof selection.matches_are_enough(next, listings, offers, answer.picks)
     changes = changes_beside(row, rows, now, next)
     spec previewed = next  // The option takes its outcome.
@@ -135,6 +135,7 @@ pub fn ruled_out(now: View, next: View) -> List<Choice> {
 
   var lost = List<Choice>()
   for row, shown in now.rows {
+    // `lost` has just what the earlier rows lose.
     invariant every choice: Choice {
       lost.has(choice) == any done in 0..row {
         loses(now.rows[done], next.rows[done], choice, now.rows[done].options.size)

@@ -78,21 +78,6 @@ pub proof fn warnings_come_true(
   claim every choice: Choice {
     warns_of(option, choice) == is_lost(choice, rows, picks, repaired, row)
   }
-
-  changed = changed_rows(row, now, next, rows.size)
-  prove every at in 0..rows.size {
-    changed.has(at) == (at != row and now.rows[at] != next.rows[at])
-  } by {
-    prove range_list(0, rows.size)[at] == at
-  }
-
-  prove every at in changed {
-    option.changes.has(Change { row: rows[at].name, before: now.rows[at], after: next.rows[at] })
-  }
-
-  prove every choice: Choice {
-    if warns_of(option, choice) { is_lost(choice, rows, picks, repaired, row) }
-  }
 }
 
 pub proof fn labels_show_what_is_ruled_out(
@@ -123,9 +108,6 @@ pub proof fn labels_show_what_is_ruled_out(
   } by {
     labels_line_up(now.rows[row].options, rows, listings, before, row)
     labels_line_up(next.rows[row].options, rows, listings, after, row)
-    prove if is_compatible(listings, before, Pick { row, value: choice.value }) {
-      in_use(rows[row].values, listings, row).has(choice.value)
-    }
   }
 }
 
