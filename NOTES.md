@@ -13,6 +13,8 @@
   picked can cause a conflict, or counts toward the fewest changes.
 - **Is a sold-out value a "possibility"?** Only when the picks lead to nothing that's available. So
   a row with one available value and one that's sold out is filled in.
+- **What if the stock changes between a view and a click on it?** The click follows the new stock,
+  so it may differ from the old preview. The caller has to draw a new view after `set_available`.
 
 ## Rules that must always hold
 1. A value labeled compatible leads to something that I can get, and costs me none of my picks in
@@ -23,6 +25,9 @@
 5. A row is filled in for me exactly while it has only one possibility.
 6. The item that I end up with is the one that the rows show, and is called available only if it is.
 7. A click does what its preview said.
+8. A valid catalog is accepted, and the same values never name two items.
+9. Picking and clearing never change the catalog or the stock, and a call that fails changes nothing.
+10. A saved session can be restored in full, even if the stock has changed.
 
 ## Other rules
 - Names, values and items are compared exactly, so "Red" and "red" are different values.

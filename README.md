@@ -72,17 +72,40 @@ A view takes time in proportion to the number of combinations, however many valu
 100,000 combinations in six rows, one took about 75 ms with all its previews, and a pick 2 ms.
 
 ## What's proved
+A catalog is accepted exactly when no row, value or combination is repeated, and each combination
+has one listed value for each row. A refusal names a mistake that the catalog really has.
+
 For every catalog that's accepted, and after any clicks and changes of stock:
-- Each label is the one in the table. A compatible value leads to an available combination and costs
-  no pick in another row, and a conflicting one leads to an available combination once it's repaired.
-- A click on a value that some combination has is accepted, and becomes the newest pick. A repair
-  gives up as few picks as possible, and keeps the newer ones in a tie.
-- A row without a pick is filled in exactly when it has one possibility.
-- An item that's called available is available, and has the values that the rows show.
-- A change of stock affects just the items that it names, and leaves the picks alone.
+- **Labels.** Every value that some combination has is offered, with the label in the table. A
+  compatible value leads to an available combination and costs no pick in another row, and a
+  conflicting one leads to an available combination once it's repaired.
+- **Repairs.** A click on an offered value is accepted, and becomes the newest pick. A repair gives
+  up as few picks as it takes to reach an available combination, or any combination if the value is
+  available nowhere. It keeps the newer picks in a tie.
+- **Previews.** After a click, the view has the option's `outcome`, and the other rows differ by
+  exactly its `changes`. `gives_up()` names exactly the picks that those rows lose.
+- **`rules_out`** names exactly the values that are compatible now and wouldn't be after the click.
+- **Automatic choices.** A row without a pick is filled in exactly when it has one possibility.
+- **The item.** An item in the outcome has the values that the rows show, and is called available
+  exactly when that combination is. Rows that show a combination always resolve to its item.
+- **Clearing.** `clear` takes back just that row's pick, and `clear_all` every pick. Neither they
+  nor `pick` change the rows or the stock.
+- **Stock.** A change of stock affects just the items that it names, and leaves the picks alone.
+- **Sessions.** `picks()` lists just the picks, oldest first. Picking them on a new Picker for the
+  same catalog restores them all in the same order, even if the stock has changed.
+- **Refusals.** A call fails exactly when it's given an unknown row, value or item. It then says
+  which, and changes nothing. No call of a Picker panics or runs forever, given enough memory.
+
+The proofs of labels, previews and `rules_out` stop at the next change. A view is a snapshot, so get
+a new one after a pick, a clear or a change of stock.
+
+Each call's claims are at its top in picker.stet, and those about several calls are in laws.stet.
 
 ## What's only tested
-- That a preview says what the click then does, `rules_out`, and restoring a session from `picks()`.
-  These are compared with a slow model that tries every repair, on random sessions of up to six
-  rows. Previews and `rules_out` are also compared on every catalog of two rows with two values.
-- Which catalogs are refused, `clear_all`, and the helpers `gives_up`, `row` and `option`.
+- The order of the lists from `rules_out` and `gives_up`, and that they have no repeats. Whole
+  sessions are compared with a slow model that tries every repair, on random catalogs of up to six
+  rows and on every catalog of two rows with two values.
+- The wording of errors, and the demo.
+
+Speed isn't proved or checked: test/large.stet runs large catalogs and prints the times. Nothing
+says which mistake is reported when there are several.
