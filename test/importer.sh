@@ -1,6 +1,6 @@
 #!/bin/sh
-# Adds the package to a new program, as README.md says to, and proves that the program can't panic.
-# A user's program is proved apart from the package, so the package's own proofs don't show this.
+# Adds the package to a new program, as README.md says to, and proves that the program can't panic
+# or run forever. A user's program is proved separately, so our own proofs don't show this.
 set -eu
 
 package=$PWD
@@ -14,14 +14,28 @@ stet add "$package" local/picker
 
 cat > src/main.stet <<'END'
 must not panic
+must terminate
 
 import local/picker { Combination, Picker, Row }
 
+// Makes every public call, on any catalog and with any names.
+pub fn browse(take rows: List<Row>, combinations: [Combination], row: Str, value: Str) -> Bool {
+  var shop = Picker(rows, combinations)
+  shop.set_available(combinations.map(combination => combination.item), true)
+  shop.pick(row, value)
+  view = shop.view()
+  shown = view.row(row) else return false
+  option = shown.option(shown.selected.value() else value) else return false
+  for choice in shop.picks() + shop.rules_out(row, value) + option.gives_up() {
+    shop.clear(choice.row)
+  }
+
+  shop.clear_all()
+  shop.outcome() == option.outcome
+}
+
 fn main() {
-  rows = [Row { name: "Size", values: ["S"] }]
-  var shop = Picker(rows, [Combination { item: "small", values: ["S"] }])
-  shop.pick("Size", "S")
-  if shop.view().outcome is :available(item) { Console.print("Buy {item}") }
+  _ = browse([], [], "Size", "S") catch error { Console.print("{error}") }
 }
 END
 
