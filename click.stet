@@ -15,7 +15,7 @@ pub data Click { label: Label, picks: List<Pick> }
 // `offers` are the listings that have the clicked value.
 pub fn click(offers: [Listing], picks: [Pick], clicked: Pick) -> Click {
   require not offers.is_empty()
-  proved require every offer in offers { clicked.is_in(offer) }
+  proved require every offer in offers { has_all(offer, [clicked]) }
 
   claim is_right_label(result.label, offers, picks, clicked)
   claim is_right_repair(result.picks, offers, picks, clicked)

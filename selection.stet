@@ -88,8 +88,10 @@ pub spec fn is_one_per_row(picks: [Pick]) -> Bool {
   every row: Size { picks.count(pick => pick.row == row) <= 1 }
 }
 
+// This doesn't call `Pick.is_in`. If a `proved require` reaches ordinary code, a user's program
+// can't prove `must not panic`.
 pub spec fn has_all(listing: Listing, picks: [Pick]) -> Bool {
-  every pick in picks { pick.is_in(listing) }
+  every pick in picks { listing.values.get(pick.row) == pick.value }
 }
 
 pub spec fn leads_to_available(listings: [Listing], picks: [Pick]) -> Bool {
