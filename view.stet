@@ -81,7 +81,7 @@ fn options_in(
   claim are_right_options(result, rows, listings, picks, row)
 
   // Each click looks only at its own group, so the work doesn't grow with the number of values.
-  groups = listings.group_by(listing => listing.values.get(row) else panic("a value is missing"))
+  groups = listings.group_by(listing => listing.values.get(row))
   var options = List<Option>()
   for at, value in rows[row].values {
     invariant options.map(option => option.value) == in_use(rows[row].values[..at], listings, row)
