@@ -1,7 +1,10 @@
-// Runs catalogs far larger than a shop's, in three shapes, and prints how long each call took.
+// Runs catalogs far larger than a shop's, in three shapes, and checks how long each step takes.
 
 import picker { Combination, Picker, Row }
 import random
+
+// A step takes under half a second, and about a minute if it reads the catalog once for each value.
+const step_limit = 10s
 
 fn main() {
   run_shape(row_count: 6, value_count: 10, count: 100_000)
@@ -46,6 +49,8 @@ fn random_combinations(rows: [Row], count: Size) -> List<Combination> {
 }
 
 fn report(step: Str, edit start: MonotonicTime) {
-  Console.print("  {step}: {(Clock.monotonic() - start).ms()} ms")
+  elapsed = Clock.monotonic() - start
+  Console.print("  {step}: {elapsed.ms()} ms")
+  if elapsed > step_limit { panic("that step took too long") }
   start = Clock.monotonic()
 }
