@@ -1,4 +1,5 @@
 import picker { Combination, Picker, Row }
+import tasks
 import ./shop { after, spelled }
 
 test "picks stay when their item sells out, and resolve again when it's back" {
@@ -27,6 +28,46 @@ test "an automatic choice is withdrawn when a restock gives its row another poss
   expect shop.outcome() == :undecided
 }
 
+test "a change of stock can move an automatic choice, and so resolve another item" {
+  var shop = after("Color=Blue Sleeve=Short")
+  var confirmed = after("Color=Blue Sleeve=Short Size=M")
+  expect shop.outcome() == :available("M Blue Short")
+  swap_blue_stock(edit shop)
+  swap_blue_stock(edit confirmed)
+  expect shop.outcome() == :available("S Blue Short")
+  expect confirmed.outcome() == :sold_out("M Blue Short")
+}
+
+fn swap_blue_stock(edit shop: Picker) {
+  shop.set_available(["S Blue Short"], true)
+  shop.set_available(["M Blue Short"], false)
+}
+
+test "a click follows the stock as it is now, and not an older preview" {
+  var shop = after("Color=Blue Sleeve=Short")
+  large = shop.view().row("Size")?.option("L") else panic("no such option")
+  expect spelled(large.gives_up()) == "Color=Blue"
+  shop.set_available(["L Green Short"], false)
+  shop.pick("Size", "L")
+  expect spelled(shop.picks()) == "Color=Blue Size=L"
+}
+
+test "every value can be labeled sold out while something is available, until a pick is cleared" {
+  rows = [Row { name: "Size", values: ["S", "M"] }, Row { name: "Color", values: ["Red", "Blue"] }]
+  var shop = Picker(rows, [
+    Combination { item: "red-s", values: ["S", "Red"], is_available: false },
+    Combination { item: "red-m", values: ["M", "Red"], is_available: false },
+    Combination { item: "blue-s", values: ["S", "Blue"], is_available: false },
+    Combination { item: "blue-m", values: ["M", "Blue"] },
+  ])
+
+  shop.pick("Size", "S")
+  shop.pick("Color", "Red")
+  expect shop.view().rows.all(row => row.options.all(option => option.label == :sold_out))
+  shop.clear("Color")
+  expect shop.view().row("Size")?.option("M")?.label == :compatible
+}
+
 test "an unknown item is refused, and the others are left as they were" {
   var shop = after("Color=Green")
   expect shop.set_available(["L Green Short", "hat"], false) fails :item("hat")
@@ -53,4 +94,17 @@ test "a copy keeps its own stock" {
   other.set_available(["L Green Short"], false)
   expect other.outcome() == :sold_out("L Green Short")
   expect original.outcome() == :available("L Green Short")
+}
+
+test "copies that share a catalog can pick and sell out at the same time" {
+  original = after("Size=M Sleeve=Short")
+  outcomes = tasks.map(["Red", "Blue"], color => {
+    var own = copy original
+    own.set_available(["M {color} Short"], false)
+    own.pick("Color", "Red")
+    own.outcome()
+  })
+
+  expect outcomes == [:sold_out("M Red Short"), :available("M Red Short")]
+  expect original.view() == after("Size=M Sleeve=Short").view()
 }
