@@ -54,7 +54,8 @@ demo/main.stet is a whole download page in the terminal. Build it with
 | `set_available(items, is_available)` | Updates the stock. It never changes the picks. |
 | `picks()` | Returns the picks, oldest first. Pick them in order to restore a session. |
 
-A call that names an unknown row, value or item fails with `NotFound`, and changes nothing.
+A call that names an unknown row, value or item fails with `NotFound`, and changes nothing. A value
+that's in no combination counts as unknown, even if its row lists it.
 
 A row's `selected` is `:empty`, `:picked(value)` or `:automatic(value)`. Each of its options has a
 `label`, and a preview of the click: the `changes` to other rows, each with its `before` and `after`,
@@ -66,10 +67,19 @@ and the `outcome`. `gives_up()` lists just the picks that would go.
 | `:sold_out` | exists but isn't available, or else is available nowhere | keeps them if it exists with them, and otherwise as many as it can. The outcome is sold out |
 | `:conflict` | doesn't exist, but is available with other picks | gives up as few as it takes to reach an available combination, the older ones in a tie |
 
-Automatic choices never cause a conflict. NOTES.md has the finer points.
+Automatic choices never cause a conflict. NOTES.md has the finer points. Two matter to any screen:
+- **Sell the item in the view that you drew.** A change of stock can move an automatic choice, so a
+  later `outcome()`, or a restored session, may name another item.
+- **Offer a way to clear a pick.** When the picks are sold out, every value may be labeled sold out,
+  though something that differs in two rows is available.
 
-A view takes time in proportion to the number of combinations, however many values a row has. With
-100,000 combinations in six rows, one took about 75 ms with all its previews, and a pick 2 ms.
+## Speed
+With 100,000 combinations in six rows of ten values, a view took 75 to 170 ms with all its previews,
+and a pick about 5 ms.
+- A view's time grows in proportion to the combinations, and about with the square of the rows. It
+  took a second when no two of the 100,000 shared a value, which makes 600,000 options.
+- `rules_out` costs two views, so call it for the value under the pointer and not for all of them.
+- `set_available` reads the whole catalog, so give it many items at once.
 
 ## What's proved
 A catalog is accepted exactly when no row, value or combination is repeated, and each combination
@@ -86,6 +96,7 @@ For every catalog that's accepted, and after any clicks and changes of stock:
   exactly its `changes`. `gives_up()` names exactly the picks that those rows lose.
 - **`rules_out`** names exactly the values that are compatible now and wouldn't be after the click.
 - **Automatic choices.** A row without a pick is filled in exactly when it has one possibility.
+  A sold-out combination only counts as one when the picks lead to nothing that's available.
 - **The item.** An item in the outcome has the values that the rows show, and is called available
   exactly when that combination is. Rows that show a combination always resolve to its item.
 - **Clearing.** `clear` takes back just that row's pick, and `clear_all` every pick. Neither they
@@ -94,7 +105,9 @@ For every catalog that's accepted, and after any clicks and changes of stock:
 - **Sessions.** `picks()` lists just the picks, oldest first. Picking them on a new Picker for the
   same catalog restores them all in the same order, even if the stock has changed.
 - **Refusals.** A call fails exactly when it's given an unknown row, value or item. It then says
-  which, and changes nothing. No call of a Picker panics or runs forever, given enough memory.
+  which, and changes nothing.
+- **No crashes.** Nothing in the package panics, and no call of a Picker runs forever, given enough
+  memory. A program that says `must not panic` can use it, as test/importer.sh shows.
 
 The proofs of labels, previews and `rules_out` stop at the next change. A view is a snapshot, so get
 a new one after a pick, a clear or a change of stock.
@@ -106,6 +119,6 @@ Each call's claims are at its top in picker.stet, and those about several calls 
   sessions are compared with a slow model that tries every repair, on random catalogs of up to six
   rows and on every catalog of two rows with two values.
 - The wording of errors, and the demo.
+- Speed, loosely: test/large.stet fails if a step on a large catalog takes over ten seconds.
 
-Speed isn't proved or checked: test/large.stet runs large catalogs and prints the times. Nothing
-says which mistake is reported when there are several.
+Nothing says which mistake is reported when there are several.

@@ -143,7 +143,7 @@ pub fn Picker.set_available(edit self, items: [Text], is_available: Bool) fails 
 }
 
 // Returns what the person picked, oldest first, without the automatic choices. Picking these in
-// order on a new Picker restores this one.
+// order on a new Picker restores them, and the automatic choices then follow that Picker's stock.
 pub fn Picker.picks(self) -> List<Choice> {
   claim never panics
   claim terminates
