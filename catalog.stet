@@ -22,6 +22,9 @@ pub fn Pick.is_in(self, listing: Listing) -> Bool {
   listing.values.get(@row) == @value
 }
 
+// The positions of the rows that are locked.
+pub type Locks = Set<Size>
+
 // Why a catalog was refused. A number is a position in the list of combinations, from 0.
 pub type CatalogError =
   | repeated_row(Text)

@@ -31,11 +31,11 @@ fn click_labeled(edit shop: Picker, row: Size, value: Text, label: Label) {
 
 // Clicks on an option of the view `before`, and returns the view that the person sees next.
 fn click_previewed(edit shop: Picker, before: View, row: Size, option: Option) -> View {
-  proved require is_right_view(before, shop.rows, shop.listings, shop.picked)
+  proved require is_right_view(before, shop.rows, shop.listings, shop.picked, shop.locked)
   proved require row < before.rows.size and before.rows[row].options.has(option)
 
   // Whatever is offered can be clicked, and is then shown as picked.
-  claim succeeds and is_right_view(result, shop.rows, shop.listings, shop.picked)
+  claim succeeds and is_right_view(result, shop.rows, shop.listings, shop.picked, shop.locked)
   claim succeeds and result.rows[row].selected == :picked(option.value)
 
   // The preview had the outcome, and listed just the other rows that changed, in order.
@@ -98,7 +98,7 @@ internal proof fn no_pick_is_lost_needlessly(
 
 // Nobody is told of an item that differs from what the rows show, or is misled about its stock.
 pub proof fn item_is_what_is_shown(shop: Picker, shown: View, item: Text) {
-  require is_right_view(shown, shop.rows, shop.listings, shop.picked)
+  require is_right_view(shown, shop.rows, shop.listings, shop.picked, shop.locked)
   require shown.outcome == :available(item) or shown.outcome == :sold_out(item)
 
   claim any listing in shop.listings {
@@ -118,7 +118,7 @@ pub proof fn item_is_what_is_shown(shop: Picker, shown: View, item: Text) {
 
 // Rows that show a combination always resolve to its item, so they can't stand for two.
 pub proof fn what_is_shown_is_the_item(shop: Picker, shown: View, listing: Listing) {
-  require is_right_view(shown, shop.rows, shop.listings, shop.picked)
+  require is_right_view(shown, shop.rows, shop.listings, shop.picked, shop.locked)
   require shop.listings.has(listing), shows(shown, listing)
 
   claim shown.outcome
@@ -131,7 +131,7 @@ pub proof fn what_is_shown_is_the_item(shop: Picker, shown: View, listing: Listi
 
 // A row is never filled in while it offers another value that's compatible.
 pub proof fn automatic_choice_hides_nothing(shop: Picker, shown: View, row: Size, value: Text) {
-  require is_right_view(shown, shop.rows, shop.listings, shop.picked)
+  require is_right_view(shown, shop.rows, shop.listings, shop.picked, shop.locked)
   require row < shown.rows.size and shown.rows[row].selected == :automatic(value)
 
   claim every option in shown.rows[row].options {
@@ -143,7 +143,7 @@ pub proof fn automatic_choice_hides_nothing(shop: Picker, shown: View, row: Size
 
 // Whatever is picked, every value of every combination is there to be clicked.
 pub proof fn every_value_is_offered(shop: Picker, shown: View, listing: Listing, row: Size) {
-  require is_right_view(shown, shop.rows, shop.listings, shop.picked)
+  require is_right_view(shown, shop.rows, shop.listings, shop.picked, shop.locked)
   require shop.listings.has(listing), row < shown.rows.size
 
   claim any option in shown.rows[row].options { option.value == listing.values[row] }

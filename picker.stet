@@ -7,7 +7,7 @@ must not panic
 
 part laws
 
-import ./catalog { Listing, Pick }
+import ./catalog { Listing, Locks, Pick }
 import ./click { is_right_repair }
 import ./selection { has_all, is_one_per_row, is_right_outcome }
 import ./view { describes, is_right_view, is_ruled_out, ruled_out, selection_in, view_of }
@@ -37,8 +37,9 @@ NotFound is Shown {
   }
 }
 
-// A catalog, and one person's picks from it. A copy shares the combinations, and picks on its own.
-pub type Picker { rows: List<Row>, listings: List<Listing>, picked: List<Pick> }
+// A catalog, with one person's picks and locks. A copy shares the combinations, and picks and locks
+// on its own.
+pub type Picker { rows: List<Row>, listings: List<Listing>, picked: List<Pick>, locked: Locks }
   // The catalog stays valid, so a name means one thing, and a value for each row names one item.
   claim catalog.are_unambiguous(@rows)
   claim every listing in @listings { catalog.are_listed(listing.values, @rows) }
@@ -47,7 +48,7 @@ pub type Picker { rows: List<Row>, listings: List<Listing>, picked: List<Pick> }
   claim is_one_per_row(@picked)
   claim @picked.is_empty() or any listing in @listings { has_all(listing, @picked) }
 
-// Starts with nothing picked.
+// Starts with nothing picked or locked.
 pub fn Picker.new(take rows: List<Row>, combinations: [Combination]) -> Picker fails CatalogError {
   claim never panics
   claim terminates
@@ -56,12 +57,14 @@ pub fn Picker.new(take rows: List<Row>, combinations: [Combination]) -> Picker f
   claim if succeeds {
     result.rows == old rows
       and result.picked.is_empty()
+      and result.locked.is_empty()
       and result.listings.size == combinations.size
       and every at, combination in combinations { result.listings[at].value == combination }
   }
 
   catalog.check(rows, combinations)
-  Picker { rows, listings: combinations.map(combination => Frozen.of(combination)), picked: [] }
+  listings = combinations.map(combination => Frozen.of(combination))
+  Picker { rows, listings, picked: [], locked: Set() }
 }
 
 // Makes this value the newest pick, whatever its label. If it doesn't exist together with the other
@@ -107,6 +110,36 @@ pub fn Picker.clear_all(edit self) {
   @picked.clear()
 }
 
+// Protects the row's pick, now or whenever it has one, from changes in the other rows. The pick can
+// still be cleared, or replaced by a click in its own row. An automatic choice isn't protected.
+pub fn Picker.lock(edit self, row: Str) fails NotFound {
+  claim never panics
+  claim terminates
+  claim if @find_row(row) is none { fails :row(row) } else { succeeds }
+  claim every at: Size {
+    @locked.has(at) == ((old @locked).has(at) or @find_row(row) == at)
+  }
+
+  claim identical(self, Picker { ..old self, locked: @locked })
+
+  at = @find_row(row) else fail :row(row)
+  @locked.add(at)
+}
+
+pub fn Picker.unlock(edit self, row: Str) fails NotFound {
+  claim never panics
+  claim terminates
+  claim if @find_row(row) is none { fails :row(row) } else { succeeds }
+  claim every at: Size {
+    @locked.has(at) == ((old @locked).has(at) and @find_row(row) != at)
+  }
+
+  claim identical(self, Picker { ..old self, locked: @locked })
+
+  at = @find_row(row) else fail :row(row)
+  @locked.swap_remove(at)
+}
+
 // Marks every combination of these items as available or sold out. The picks are left alone, even
 // if what they lead to sells out, but the labels and automatic choices follow at once.
 pub fn Picker.set_available(edit self, items: [Text], is_available: Bool) fails NotFound {
@@ -122,6 +155,7 @@ pub fn Picker.set_available(edit self, items: [Text], is_available: Bool) fails 
   }
 
   claim @rows == old @rows and @picked == old @picked and @listings.size == old @listings.size
+  claim identical(@locked, old @locked)
   claim if succeeds {
     every at, before in old @listings {
       @listings[at].item == before.item
@@ -154,13 +188,30 @@ pub fn Picker.picks(self) -> List<Choice> {
   @picked.map(pick => Choice { row: @rows[pick.row].name, value: pick.value })
 }
 
+// Returns the names of the locked rows, in the rows' order. Locking these on a new Picker restores
+// them, either before or after its picks.
+pub fn Picker.locks(self) -> List<Text> {
+  claim never panics
+  claim terminates
+  claim result == @locked_names(@rows.size)
+
+  var names = List<Text>()
+  for at, row in @rows {
+    invariant names == @locked_names(at)
+
+    if @locked.has(at) { names.push(row.name) }
+  }
+
+  names
+}
+
 // Returns each row with what's chosen in it, and a label and a preview for each of its values.
 pub fn Picker.view(self) -> View {
   claim never panics
   claim terminates
-  claim is_right_view(result, @rows, @listings, @picked)
+  claim is_right_view(result, @rows, @listings, @picked, @locked)
 
-  view_of(@rows, @listings, @picked)
+  view_of(@rows, @listings, @picked, @locked)
 }
 
 // Returns the values that are compatible now, and wouldn't be after a click on this one. It costs
@@ -179,8 +230,8 @@ pub fn Picker.rules_out(self, row: Str, value: Str) -> List<Choice> fails NotFou
 
   repaired = @picks_after(row, value)
   now = @view()
-  next = view_of(@rows, @listings, repaired)
-  proof view.labels_show_what_is_ruled_out(now, next, @rows, @listings, @picked, repaired)
+  next = view_of(@rows, @listings, repaired, @locked)
+  proof view.labels_show_what_is_ruled_out(now, next, @rows, @listings, @picked, repaired, @locked)
   ruled_out(now, next)
 }
 
@@ -217,6 +268,11 @@ fn Picker.find_row(self, name: Str) -> Size? {
 
 spec fn Picker.has_value(self, row: Size, value: Str) -> Bool {
   any listing in @listings { listing.values[row] == value }
+}
+
+// The names of the locked rows among the first `count`.
+spec fn Picker.locked_names(self, count: Int) -> [Text] {
+  range_list(0, count).filter(row => @locked.has(row)).map(row => @rows[row].name)
 }
 
 spec fn Picker.is_right_refusal(self, error: NotFound, row: Str, value: Str) -> Bool {

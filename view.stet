@@ -2,7 +2,7 @@
 
 part proofs/view
 
-import ./catalog { Choice, Listing, Pick, Row }
+import ./catalog { Choice, Listing, Locks, Pick, Row }
 import ./click { Label, is_compatible, is_right_label, is_right_repair }
 import ./selection {
   Outcome, Selected, Selection, is_right_for_row, is_right_outcome, is_right_selection, select,
@@ -12,7 +12,7 @@ pub data View { rows: List<RowView>, outcome: Outcome }
 
 // The options are in the row's own order. A value that's in no combination is left out, since no
 // click on it could lead anywhere.
-pub data RowView { name: Text, selected: Selected, options: List<Option> }
+pub data RowView { name: Text, selected: Selected, options: List<Option>, is_locked: Bool = false }
 
 // A value that can be clicked, with a preview: the other rows that the click would change, in the
 // rows' order, and the outcome that it would have.
@@ -52,10 +52,10 @@ pub fn Option.gives_up(self) -> List<Choice> {
   })
 }
 
-pub fn view_of(rows: [Row], listings: [Listing], picks: [Pick]) -> View {
+pub fn view_of(rows: [Row], listings: [Listing], picks: [Pick], locks: Locks) -> View {
   proved require every listing in listings { listing.values.size == rows.size }
 
-  claim is_right_view(result, rows, listings, picks)
+  claim is_right_view(result, rows, listings, picks, locks)
 
   now = select(listings, rows.size, picks)
   View {
@@ -63,6 +63,7 @@ pub fn view_of(rows: [Row], listings: [Listing], picks: [Pick]) -> View {
       name: rows[row].name,
       selected: now.rows[row],
       options: options_in(rows, listings, picks, now, row),
+      is_locked: locks.has(row),
     }),
     outcome: now.outcome,
   }
@@ -159,11 +160,18 @@ pub fn ruled_out(now: View, next: View) -> List<Choice> {
 
 // The claims are written in terms of these definitions, which are never compiled.
 
-pub spec fn is_right_view(view: View, rows: [Row], listings: [Listing], picks: [Pick]) -> Bool {
+pub spec fn is_right_view(
+  view: View,
+  rows: [Row],
+  listings: [Listing],
+  picks: [Pick],
+  locks: Locks,
+) -> Bool {
   is_right_outcome(view.outcome, listings, picks)
     and view.rows.size == rows.size
     and every row, shown in view.rows {
       shown.name == rows[row].name
+        and shown.is_locked == locks.has(row)
         and is_right_for_row(shown.selected, listings, picks, row)
         and are_right_options(shown.options, rows, listings, picks, row)
     }

@@ -87,9 +87,11 @@ pub proof fn labels_show_what_is_ruled_out(
   listings: [Listing],
   before: [Pick],
   after: [Pick],
+  locks: Locks,
 ) {
   require every listing in listings { catalog.are_listed(listing.values, rows) }
-  require is_right_view(now, rows, listings, before), is_right_view(next, rows, listings, after)
+  require is_right_view(now, rows, listings, before, locks)
+  require is_right_view(next, rows, listings, after, locks)
 
   claim every row, shown in now.rows { shown.options.size == next.rows[row].options.size }
   claim every choice: Choice {

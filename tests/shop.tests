@@ -1,4 +1,4 @@
-// The catalog that the examples share, and helpers that make them short.
+// The catalogs that the examples share, and helpers that make them short.
 
 import picker { Choice, Combination, Picker, Row }
 
@@ -25,12 +25,41 @@ fn shirt(item: Str, is_available: Bool = true) -> Combination {
   Combination { item, values: item.words().map(word => Text(word)), is_available }
 }
 
-// Clicks on each value in turn, as in "Size=S Color=Red".
-pub fn after(clicks: Str) -> Picker {
-  var shop = shirts()
-  for word in clicks.words() {
-    (row, value) = word.cut('=')
-    shop.pick(row, value else panic("a click needs a value"))
+pub fn after(steps: Str) -> Picker { play(shirts(), steps) }
+
+pub fn jeans(steps: Str) -> Picker {
+  rows = [
+    Row { name: "Size", values: ["S", "M", "L"] },
+    Row { name: "Fit", values: ["slim", "loose"] },
+    Row { name: "Color", values: ["red", "blue", "green", "black"] },
+  ]
+
+  combinations = [
+    pair("S-slim-red"),
+    pair("S-slim-green"),
+    pair("S-loose-blue"),
+    pair("M-slim-red"),
+    pair("M-slim-blue", is_available: false),
+    pair("M-loose-red"),
+    pair("M-loose-blue"),
+    pair("M-loose-green"),
+    pair("M-loose-black", is_available: false),
+    pair("L-slim-black"),
+  ]
+
+  play(Picker(rows, combinations), steps)
+}
+
+fn pair(item: Str, is_available: Bool = true) -> Combination {
+  Combination { item, values: item.split('-').map(word => Text(word)), is_available }
+}
+
+// Takes each step in turn, as in "lock=Size Size=S Color=Red".
+fn play(take shop: Picker, steps: Str) -> Picker {
+  for word in steps.words() {
+    (name, rest) = word.cut('=')
+    value = rest else panic("a step needs a value")
+    if name == "lock" { shop.lock(value) } else { shop.pick(name, value) }
   }
 
   shop
