@@ -22,6 +22,21 @@ pub fn Pick.is_in(self, listing: Listing) -> Bool {
   listing.values.get(@row) == @value
 }
 
+// Names the picks for a screen, which lists them by row and not by age.
+pub fn in_row_order(picks: [Pick], rows: [Row]) -> List<Choice> {
+  claim result == named_by_row(picks, rows, rows.size)
+
+  var choices = List<Choice>()
+  for at, row in rows {
+    invariant choices == named_by_row(picks, rows, at)
+
+    in_row = picks.filter(pick => pick.row == at)
+    choices.append(in_row.map(pick => Choice { row: row.name, value: pick.value }))
+  }
+
+  choices
+}
+
 // The positions of the rows that are locked.
 pub type Locks = Set<Size>
 
@@ -115,6 +130,15 @@ fn check_combinations(rows: [Row], listed: [Set<Text>], combinations: [Combinati
 }
 
 // The claims are written in terms of these definitions, which are never compiled.
+
+// The picks in the first `count` rows, by name and in the rows' order.
+pub spec fn named_by_row(picks: [Pick], rows: [Row], count: Int) -> [Choice] {
+  range_list(0, count).flat_map(row => {
+    picks
+      .filter(pick => pick.row == row)
+      .map(pick => Choice { row: rows[row].name, value: pick.value })
+  })
+}
 
 pub spec fn is_valid(rows: [Row], combinations: [Combination]) -> Bool {
   are_unambiguous(rows) and are_valid_combinations(rows, combinations)

@@ -1,24 +1,29 @@
 // Decides how a value is labeled, and which picks are left after a click on it.
 
-import ./catalog { Listing, Pick }
-import ./repair { closest, is_as_close }
+import ./catalog { Listing, Locks, Pick }
+import ./repair { closest, is_as_close, lost_by, missing_from }
 import ./selection { has_all, is_one_per_row, matches, prefer_available }
 
 // What a value means together with the picks in the other rows:
 // - `compatible`: they lead to an available combination.
-// - `sold_out`: they exist together but aren't available, or the value is available nowhere.
-// - `conflict`: they don't exist together, but the value is available if some pick is given up.
-pub type Label = compatible | sold_out | conflict
+// - `sold_out`: they exist together but aren't available, or that's so of just the locked ones.
+// - `conflict`: they don't exist together, but the value is available if unlocked picks are given
+//   up.
+// - `blocked`: the value doesn't exist with the locked ones, so it can't be picked.
+pub type Label = compatible | sold_out | conflict | blocked
 
-pub data Click { label: Label, picks: List<Pick> }
+// A click that's blocked leaves the picks as they were, and has the locked ones that are in the
+// way.
+pub data Click { label: Label, picks: List<Pick>, blocked_by: List<Pick> = [] }
 
 // `offers` are the listings that have the clicked value.
-pub fn click(offers: [Listing], picks: [Pick], clicked: Pick) -> Click {
+pub fn click(offers: [Listing], picks: [Pick], locks: Locks, clicked: Pick) -> Click {
   require not offers.is_empty()
   proved require every offer in offers { has_all(offer, [clicked]) }
 
-  claim is_right_label(result.label, offers, picks, clicked)
-  claim is_right_repair(result.picks, offers, picks, clicked)
+  claim is_right_label(result.label, offers, picks, locks, clicked)
+  claim is_right_repair(result.picks, offers, picks, locks, clicked)
+  claim are_in_the_way(result.blocked_by, offers, picks, locks, clicked)
 
   others = picks.filter(pick => pick.row != clicked.row)
   if offers.any(offer => offer.is_available and matches(offer, others)) {
@@ -29,7 +34,14 @@ pub fn click(offers: [Listing], picks: [Pick], clicked: Pick) -> Click {
     return Click { label: :sold_out, picks: others + [clicked] }
   }
 
-  target = closest(prefer_available(offers), others)
+  locked = others.filter(pick => locks.has(pick.row))
+  allowed = offers.filter(offer => matches(offer, locked))
+  if allowed.is_empty() {
+    nearest = closest(prefer_available(offers), locked)
+    return Click { label: :blocked, picks, blocked_by: missing_from(nearest, locked) }
+  }
+
+  target = closest(prefer_available(allowed), others)
   prove offers.has(target)
   prove others.filter(pick => pick.is_in(target)) == kept_by(target, others)
   Click {
@@ -44,62 +56,99 @@ pub spec fn in_other_rows(picks: [Pick], row: Size) -> [Pick] {
   picks.filter(pick => pick.row != row)
 }
 
+pub spec fn in_locked_rows(picks: [Pick], locks: Locks) -> [Pick] {
+  picks.filter(pick => locks.has(pick.row))
+}
+
 pub spec fn exists_with(listings: [Listing], others: [Pick], clicked: Pick) -> Bool {
   any listing in listings { clicked.is_in(listing) and has_all(listing, others) }
 }
 
-pub spec fn is_available_anywhere(listings: [Listing], clicked: Pick) -> Bool {
-  any listing in listings { clicked.is_in(listing) and listing.is_available }
-}
-
-pub spec fn is_compatible(listings: [Listing], picks: [Pick], clicked: Pick) -> Bool {
-  others = in_other_rows(picks, clicked.row)
+pub spec fn is_available_with(listings: [Listing], others: [Pick], clicked: Pick) -> Bool {
   any listing in listings {
     clicked.is_in(listing) and has_all(listing, others) and listing.is_available
   }
+}
+
+pub spec fn is_compatible(listings: [Listing], picks: [Pick], clicked: Pick) -> Bool {
+  is_available_with(listings, in_other_rows(picks, clicked.row), clicked)
+}
+
+pub spec fn is_blocked(listings: [Listing], picks: [Pick], locks: Locks, clicked: Pick) -> Bool {
+  not exists_with(listings, in_locked_rows(in_other_rows(picks, clicked.row), locks), clicked)
 }
 
 pub spec fn is_right_label(
   label: Label,
   listings: [Listing],
   picks: [Pick],
+  locks: Locks,
   clicked: Pick,
 ) -> Bool {
   others = in_other_rows(picks, clicked.row)
-  is_conflict =
-    not exists_with(listings, others, clicked) and is_available_anywhere(listings, clicked)
+  is_conflict = not exists_with(listings, others, clicked)
+    and is_available_with(listings, in_locked_rows(others, locks), clicked)
   (label == :compatible) == is_compatible(listings, picks, clicked)
     and (label == :conflict) == is_conflict
+    and (label == :blocked) == is_blocked(listings, picks, locks, clicked)
 }
 
-// A repair only aims for something that's sold out if the value isn't available anywhere.
-pub spec fn is_target(listing: Listing, listings: [Listing], clicked: Pick) -> Bool {
-  clicked.is_in(listing) and (listing.is_available or not is_available_anywhere(listings, clicked))
+// A target has the clicked value and the picks that have to stay. It's only one that's sold out if
+// the value isn't available with those picks.
+pub spec fn is_target(
+  listing: Listing,
+  listings: [Listing],
+  staying: [Pick],
+  clicked: Pick,
+) -> Bool {
+  clicked.is_in(listing)
+    and has_all(listing, staying)
+    and (listing.is_available or not is_available_with(listings, staying, clicked))
 }
 
-// The click becomes the newest pick. The other rows keep their picks if those exist with it, and
-// otherwise keep the ones of the closest target, in the same order.
+// Unless it's blocked, the click becomes the newest pick. The other rows keep their picks if those
+// exist with it, and otherwise keep the ones of the closest target, in the same order.
 pub spec fn is_right_repair(
   after: [Pick],
   listings: [Listing],
   picks: [Pick],
+  locks: Locks,
   clicked: Pick,
 ) -> Bool {
+  if is_blocked(listings, picks, locks, clicked) { return after == picks }
   others = in_other_rows(picks, clicked.row)
   if exists_with(listings, others, clicked) { return after == others + [clicked] }
   any best in listings {
-    is_best_target(best, listings, others, clicked) and after == kept_by(best, others) + [clicked]
+    is_best_target(best, listings, others, in_locked_rows(others, locks), clicked)
+      and after == kept_by(best, others) + [clicked]
+  }
+}
+
+// A blocked value names the locked picks that a repair would give up if none had to stay. Unlocked
+// picks don't count toward that repair.
+pub spec fn are_in_the_way(
+  blocked_by: [Pick],
+  listings: [Listing],
+  picks: [Pick],
+  locks: Locks,
+  clicked: Pick,
+) -> Bool {
+  if not is_blocked(listings, picks, locks, clicked) { return blocked_by.size == 0 }
+  locked = in_locked_rows(in_other_rows(picks, clicked.row), locks)
+  any best in listings {
+    is_best_target(best, listings, locked, [], clicked) and blocked_by == lost_by(best, locked)
   }
 }
 
 pub spec fn is_best_target(
   best: Listing,
   listings: [Listing],
-  others: [Pick],
+  wanted: [Pick],
+  staying: [Pick],
   clicked: Pick,
 ) -> Bool {
-  is_target(best, listings, clicked) and every rival in listings {
-    if is_target(rival, listings, clicked) { is_as_close(best, rival, others) }
+  is_target(best, listings, staying, clicked) and every rival in listings {
+    if is_target(rival, listings, staying, clicked) { is_as_close(best, rival, wanted) }
   }
 }
 
@@ -112,6 +161,7 @@ pub proof fn offers_are_enough(
   listings: [Listing],
   offers: [Listing],
   picks: [Pick],
+  locks: Locks,
   clicked: Pick,
   answer: Click,
 ) {
@@ -120,11 +170,13 @@ pub proof fn offers_are_enough(
     if clicked.is_in(listing) { offers.has(listing) }
   }
 
-  require is_right_label(answer.label, offers, picks, clicked)
-  require is_right_repair(answer.picks, offers, picks, clicked)
+  require is_right_label(answer.label, offers, picks, locks, clicked)
+  require is_right_repair(answer.picks, offers, picks, locks, clicked)
+  require are_in_the_way(answer.blocked_by, offers, picks, locks, clicked)
 
-  claim is_right_label(answer.label, listings, picks, clicked)
-  claim is_right_repair(answer.picks, listings, picks, clicked)
+  claim is_right_label(answer.label, listings, picks, locks, clicked)
+  claim is_right_repair(answer.picks, listings, picks, locks, clicked)
+  claim are_in_the_way(answer.blocked_by, listings, picks, locks, clicked)
 
   others = in_other_rows(picks, clicked.row)
   prove exists_with(listings, others, clicked) == exists_with(offers, others, clicked)
@@ -134,9 +186,10 @@ pub proof fn repair_keeps_one_per_row(
   after: [Pick],
   listings: [Listing],
   picks: [Pick],
+  locks: Locks,
   clicked: Pick,
 ) {
-  require is_one_per_row(picks), is_right_repair(after, listings, picks, clicked)
+  require is_one_per_row(picks), is_right_repair(after, listings, picks, locks, clicked)
 
   claim is_one_per_row(after)
 
@@ -154,17 +207,19 @@ pub proof fn repair_is_unique(
   b: [Pick],
   listings: [Listing],
   picks: [Pick],
+  locks: Locks,
   clicked: Pick,
 ) {
-  require is_right_repair(a, listings, picks, clicked), is_right_repair(b, listings, picks, clicked)
+  require is_right_repair(a, listings, picks, locks, clicked)
+  require is_right_repair(b, listings, picks, locks, clicked)
 
   claim a == b
 
   others = in_other_rows(picks, clicked.row)
   prove every best in listings {
     every rival in listings {
-      if is_best_target(best, listings, others, clicked)
-          and is_best_target(rival, listings, others, clicked) {
+      if is_best_target(best, listings, others, in_locked_rows(others, locks), clicked)
+          and is_best_target(rival, listings, others, in_locked_rows(others, locks), clicked) {
         kept_by(best, others) == kept_by(rival, others)
       }
     }

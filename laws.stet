@@ -7,19 +7,42 @@ part of picker
 fn click_labeled(edit shop: Picker, row: Size, value: Text, label: Label) {
   proved require row < shop.rows.size and shop.find_row(shop.rows[row].name) == row
   proved require shop.has_value(row, value)
-  proved require click.is_right_label(label, shop.listings, shop.picked, Pick { row, value })
+  proved require click.is_right_label(label, shop.listings, shop.picked, shop.locked, Pick {
+    row,
+    value,
+  })
 
-  // The click is taken.
-  claim succeeds and shop.picked.has(Pick { row, value })
+  // The click is taken, unless the label said that it's blocked.
+  claim if label == :blocked {
+    fails and shop.picked == old shop.picked
+  } else {
+    succeeds and shop.picked.has(Pick { row, value })
+  }
+
+  // No other row loses a pick that's locked.
+  claim every pick in old shop.picked {
+    if pick.row != row and (old shop.locked).has(pick.row) { shop.picked.has(pick) }
+  }
+
+  // A value is never blocked if some combination has it with the other rows' locked picks.
+  claim every listing in shop.listings {
+    if label == :blocked and listing.values[row] == value {
+      any pick in old shop.picked {
+        pick.row != row and shop.locked.has(pick.row) and not pick.is_in(listing)
+      }
+    }
+  }
 
   // Nothing is ever picked for the person.
   claim every pick in shop.picked { pick == Pick { row, value } or (old shop.picked).has(pick) }
 
   // Only a value that's labeled sold out leads to a dead end.
-  claim (label == :sold_out) == not selection.leads_to_available(shop.listings, shop.picked)
+  claim if label != :blocked {
+    (label == :sold_out) == not selection.leads_to_available(shop.listings, shop.picked)
+  }
 
   // A compatible value costs no pick in another row, and a conflicting one does.
-  claim if label != :sold_out {
+  claim if label is :compatible | :conflict {
     (label == :compatible)
       == every pick in old shop.picked { pick.row == row or shop.picked.has(pick) }
   }
@@ -34,9 +57,10 @@ fn click_previewed(edit shop: Picker, before: View, row: Size, option: Option) -
   proved require is_right_view(before, shop.rows, shop.listings, shop.picked, shop.locked)
   proved require row < before.rows.size and before.rows[row].options.has(option)
 
-  // Whatever is offered can be clicked, and is then shown as picked.
+  // Whatever is offered and isn't blocked can be clicked, and is then shown as picked.
   claim succeeds and is_right_view(result, shop.rows, shop.listings, shop.picked, shop.locked)
-  claim succeeds and result.rows[row].selected == :picked(option.value)
+  claim succeeds
+    and (option.label == :blocked or result.rows[row].selected == :picked(option.value))
 
   // The preview had the outcome, and listed just the other rows that changed, in order.
   claim succeeds and describes(option, shop.rows, row, selection_in(before), selection_in(result))
@@ -48,19 +72,20 @@ fn click_previewed(edit shop: Picker, before: View, row: Size, option: Option) -
   }
 
   spec picks = shop.picked
-  shop.pick(before.rows[row].name, option.value)
+  shop.pick(before.rows[row].name, option.value) catch Blocked(_) {}
   after = shop.view()
   spec now = selection_in(before)
   spec next = selection_in(after)
   proof selection.picks_are_shown(next, shop.listings, shop.picked)
   proof view.preview_comes_true(
-    option, shop.rows, shop.listings, picks, row, shop.picked, now, next,
+    option, shop.rows, shop.listings, picks, shop.locked, row, shop.picked, now, next,
   )
   proof view.warnings_come_true(option, shop.rows, picks, row, shop.picked, now, next)
   after
 }
 
-// Restores a saved session, as README.md says to. The stock may have changed since it was saved.
+// Restores a saved session, as README.md says to. The stock may have changed since it was saved,
+// and any rows may be locked already.
 fn restore(edit shop: Picker, saved: Picker) {
   proved require shop.picked.is_empty() and shop.rows == saved.rows
   proved require every before in saved.listings {
@@ -81,15 +106,19 @@ fn restore(edit shop: Picker, saved: Picker) {
   }
 }
 
-// Nothing that's available with the clicked value would have let the person keep more picks.
+// Nothing that's available with the clicked value and the locked picks would have let the person
+// keep more picks.
 internal proof fn no_pick_is_lost_needlessly(
   shop: Picker,
   clicked: Pick,
   after: [Pick],
   rival: Listing,
 ) {
-  require is_right_repair(after, shop.listings, shop.picked, clicked)
+  require is_right_repair(after, shop.listings, shop.picked, shop.locked, clicked)
   require shop.listings.has(rival), rival.is_available, clicked.is_in(rival)
+  require every pick in shop.picked {
+    if pick.row != clicked.row and shop.locked.has(pick.row) { pick.is_in(rival) }
+  }
 
   spec others = click.in_other_rows(shop.picked, clicked.row)
 

@@ -7,10 +7,12 @@ must not panic
 
 part laws
 
-import ./catalog { Listing, Locks, Pick }
-import ./click { is_right_repair }
+import ./catalog { Listing, Locks, Pick, in_row_order }
+import ./click { Click, is_blocked, is_right_repair }
 import ./selection { has_all, is_one_per_row, is_right_outcome }
-import ./view { describes, is_right_view, is_ruled_out, ruled_out, selection_in, view_of }
+import ./view {
+  describes, is_right_view, is_ruled_out, names_the_blockers, ruled_out, selection_in, view_of,
+}
 
 pub type Row = catalog.Row
 pub type Combination = catalog.Combination
@@ -35,6 +37,18 @@ NotFound is Shown {
       :item(item) => "no combination is the item \"{item}\""
     }
   }
+}
+
+// A click on a value that doesn't exist with the locked picks. It names the same ones as its
+// preview.
+pub data Blocked { blocked_by: List<Choice> }
+
+Blocked is Shown {
+  fn text(self) -> Text { "locked picks are in the way: {quoted(@blocked_by)}" }
+}
+
+fn quoted(choices: [Choice]) -> Text {
+  choices.map(choice => "\"{choice.value}\" in the row \"{choice.row}\"").join(", ")
 }
 
 // A catalog, with one person's picks and locks. A copy shares the combinations, and picks and locks
@@ -67,23 +81,35 @@ pub fn Picker.new(take rows: List<Row>, combinations: [Combination]) -> Picker f
   Picker { rows, listings, picked: [], locked: Set() }
 }
 
-// Makes this value the newest pick, whatever its label. If it doesn't exist together with the other
-// rows' picks, as few of those as possible are given up, and the older ones in a tie.
-pub fn Picker.pick(edit self, row: Str, value: Str) fails NotFound {
+// Makes this value the newest pick, unless it's blocked. If it doesn't exist together with the
+// other rows' picks, as few unlocked ones as possible are given up, and the older ones in a tie.
+pub fn Picker.pick(edit self, row: Str, value: Str) fails NotFound | Blocked {
   claim never panics
   claim terminates
-  claim succeeds == (@find_row(row) is some(at) and @has_value(at, value))
-  claim if fails error {
-    @picked == old @picked and @is_right_refusal(error, row, value)
+  claim if @find_row(row) is some(at) and @has_value(at, value) {
+    is_right_repair(@picked, @listings, old @picked, @locked, Pick { row: at, value })
+      and if is_blocked(@listings, old @picked, @locked, Pick { row: at, value }) {
+        fails Blocked(blocked)
+          and names_the_blockers(blocked.blocked_by, @rows, @listings, old @picked, @locked, Pick {
+            row: at,
+            value,
+          })
+      } else {
+        succeeds
+      }
+  } else {
+    fails NotFound(error) and @is_right_refusal(error, row, value)
   }
 
-  claim if succeeds and @find_row(row) is some(at) {
-    is_right_repair(@picked, @listings, old @picked, Pick { row: at, value })
-  }
-
+  claim if fails { @picked == old @picked }
   claim identical(self, Picker { ..old self, picked: @picked })
 
-  @picked = @picks_after(row, value)
+  answer = @click_on(row, value)
+  if answer.label == :blocked {
+    fail Blocked { blocked_by: in_row_order(answer.blocked_by, @rows) }
+  }
+
+  @picked = answer.picks
 }
 
 // Takes back a row's pick, if it has one. The row is filled in again if it has one possibility.
@@ -215,7 +241,8 @@ pub fn Picker.view(self) -> View {
 }
 
 // Returns the values that are compatible now, and wouldn't be after a click on this one. It costs
-// as much as two views, so call it for the value under the pointer and not for all of them.
+// as much as two views, so call it for the value under the pointer and not for all of them. A
+// blocked value rules nothing out.
 pub fn Picker.rules_out(self, row: Str, value: Str) -> List<Choice> fails NotFound {
   claim never panics
   claim terminates
@@ -224,11 +251,11 @@ pub fn Picker.rules_out(self, row: Str, value: Str) -> List<Choice> fails NotFou
   claim if succeeds {
     every choice: Choice {
       result.has(choice)
-        == is_ruled_out(choice, @rows, @listings, @picked, @picks_after(row, value))
+        == is_ruled_out(choice, @rows, @listings, @picked, @click_on(row, value).picks)
     }
   }
 
-  repaired = @picks_after(row, value)
+  repaired = @click_on(row, value).picks
   now = @view()
   next = view_of(@rows, @listings, repaired, @locked)
   proof view.labels_show_what_is_ruled_out(now, next, @rows, @listings, @picked, repaired, @locked)
@@ -244,19 +271,24 @@ pub fn Picker.outcome(self) -> Outcome {
   selection.select(@listings, @rows.size, @picked).outcome
 }
 
-fn Picker.picks_after(self, row: Str, value: Str) -> List<Pick> fails NotFound {
-  claim if succeeds { is_one_per_row(result) }
+fn Picker.click_on(self, row: Str, value: Str) -> Click fails NotFound {
+  claim if succeeds { is_one_per_row(result.picks) }
   claim if succeeds and @find_row(row) is some(at) {
-    is_right_repair(result, @listings, @picked, Pick { row: at, value })
+    click.is_right_label(result.label, @listings, @picked, @locked, Pick { row: at, value })
+      and is_right_repair(result.picks, @listings, @picked, @locked, Pick { row: at, value })
+      and click.are_in_the_way(result.blocked_by, @listings, @picked, @locked, Pick {
+        row: at,
+        value,
+      })
   }
 
   clicked = Pick { row: @find_row(row) else fail :row(row), value }
   offers = @listings.filter(listing => clicked.is_in(listing))
   if offers.is_empty() { fail :value(Choice { row, value }) }
-  answer = click.click(offers, @picked, clicked)
-  proof click.offers_are_enough(@listings, offers, @picked, clicked, answer)
-  proof click.repair_keeps_one_per_row(answer.picks, @listings, @picked, clicked)
-  answer.picks
+  answer = click.click(offers, @picked, @locked, clicked)
+  proof click.offers_are_enough(@listings, offers, @picked, @locked, clicked, answer)
+  proof click.repair_keeps_one_per_row(answer.picks, @listings, @picked, @locked, clicked)
+  answer
 }
 
 fn Picker.find_row(self, name: Str) -> Size? {

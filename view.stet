@@ -2,8 +2,8 @@
 
 part proofs/view
 
-import ./catalog { Choice, Listing, Locks, Pick, Row }
-import ./click { Label, is_compatible, is_right_label, is_right_repair }
+import ./catalog { Choice, Listing, Locks, Pick, Row, in_row_order, named_by_row }
+import ./click { Label, are_in_the_way, is_compatible, is_right_label, is_right_repair }
 import ./selection {
   Outcome, Selected, Selection, is_right_for_row, is_right_outcome, is_right_selection, select,
 }
@@ -15,8 +15,15 @@ pub data View { rows: List<RowView>, outcome: Outcome }
 pub data RowView { name: Text, selected: Selected, options: List<Option>, is_locked: Bool = false }
 
 // A value that can be clicked, with a preview: the other rows that the click would change, in the
-// rows' order, and the outcome that it would have.
-pub data Option { value: Text, label: Label, changes: List<Change>, outcome: Outcome }
+// rows' order, and the outcome that it would have. If it's blocked, nothing would change, and
+// `blocked_by` has the locked picks that are in the way, in the rows' order.
+pub data Option {
+  value: Text,
+  label: Label,
+  changes: List<Change>,
+  outcome: Outcome,
+  blocked_by: List<Choice> = [],
+}
 
 // If `before` is `picked`, that pick is given up. Otherwise an automatic choice comes or goes.
 pub data Change { row: Text, before: Selected, after: Selected }
@@ -62,7 +69,7 @@ pub fn view_of(rows: [Row], listings: [Listing], picks: [Pick], locks: Locks) ->
     rows: List.filled_by(rows.size, row => RowView {
       name: rows[row].name,
       selected: now.rows[row],
-      options: options_in(rows, listings, picks, now, row),
+      options: options_in(rows, listings, picks, locks, now, row),
       is_locked: locks.has(row),
     }),
     outcome: now.outcome,
@@ -73,32 +80,40 @@ fn options_in(
   rows: [Row],
   listings: [Listing],
   picks: [Pick],
+  locks: Locks,
   now: Selection,
   row: Size,
 ) -> List<Option> {
   proved require now.rows.size == rows.size, is_right_selection(now, listings, picks)
   proved require row < rows.size, every listing in listings { listing.values.size == rows.size }
 
-  claim are_right_options(result, rows, listings, picks, row)
+  claim are_right_options(result, rows, listings, picks, locks, row)
 
   // Each click looks only at its own group, so the work doesn't grow with the number of values.
   groups = listings.group_by(listing => listing.values.get(row))
   var options = List<Option>()
   for at, value in rows[row].values {
     invariant options.map(option => option.value) == in_use(rows[row].values[..at], listings, row)
-    invariant every option in options { is_right_option(option, rows, listings, picks, row) }
+    invariant every option in options { is_right_option(option, rows, listings, picks, locks, row) }
 
     offers = groups.get(value) else continue
     clicked = Pick { row, value }
-    answer = click.click(offers, picks, clicked)
-    proof click.offers_are_enough(listings, offers, picks, clicked, answer)
-    next = select(offers, rows.size, answer.picks)
-    prove answer.picks.has(clicked)  // So no listing outside the group matches these picks.
-    proof selection.matches_are_enough(next, listings, offers, answer.picks)
+    answer = click.click(offers, picks, locks, clicked)
+    proof click.offers_are_enough(listings, offers, picks, locks, clicked, answer)
+    blocked_by = in_row_order(answer.blocked_by, rows)
+    next = if answer.label == :blocked {
+      copy now
+    } else {
+      selected = select(offers, rows.size, answer.picks)
+      prove answer.picks.has(clicked)  // So no listing outside the group matches these picks.
+      proof selection.matches_are_enough(selected, listings, offers, answer.picks)
+      selected
+    }
+
     changes = changes_beside(row, rows, now, next)
     spec previewed = next  // The option takes its outcome.
-    option = Option { value, label: answer.label, changes, outcome: next.outcome }
-    proof preview_is_right(option, rows, listings, picks, row, answer.picks, now, previewed)
+    option = Option { value, label: answer.label, changes, outcome: next.outcome, blocked_by }
+    proof preview_is_right(option, rows, listings, picks, locks, row, answer.picks, now, previewed)
     options.push(option)
   }
 
@@ -173,7 +188,7 @@ pub spec fn is_right_view(
       shown.name == rows[row].name
         and shown.is_locked == locks.has(row)
         and is_right_for_row(shown.selected, listings, picks, row)
-        and are_right_options(shown.options, rows, listings, picks, row)
+        and are_right_options(shown.options, rows, listings, picks, locks, row)
     }
 }
 
@@ -182,10 +197,11 @@ pub spec fn are_right_options(
   rows: [Row],
   listings: [Listing],
   picks: [Pick],
+  locks: Locks,
   row: Size,
 ) -> Bool {
   options.map(option => option.value) == in_use(rows[row].values, listings, row)
-    and every option in options { is_right_option(option, rows, listings, picks, row) }
+    and every option in options { is_right_option(option, rows, listings, picks, locks, row) }
 }
 
 pub spec fn is_right_option(
@@ -193,10 +209,31 @@ pub spec fn is_right_option(
   rows: [Row],
   listings: [Listing],
   picks: [Pick],
+  locks: Locks,
   row: Size,
 ) -> Bool {
-  is_right_label(option.label, listings, picks, Pick { row, value: option.value })
-    and is_right_preview(option, rows, listings, picks, row)
+  is_right_label(option.label, listings, picks, locks, Pick { row, value: option.value })
+    and is_right_preview(option, rows, listings, picks, locks, row)
+    and names_the_blockers(option.blocked_by, rows, listings, picks, locks, Pick {
+      row,
+      value: option.value,
+    })
+}
+
+pub spec fn names_the_blockers(
+  named: [Choice],
+  rows: [Row],
+  listings: [Listing],
+  picks: [Pick],
+  locks: Locks,
+  clicked: Pick,
+) -> Bool {
+  opaque
+
+  any blockers: List<Pick> {
+    are_in_the_way(blockers, listings, picks, locks, clicked)
+      and named == named_by_row(blockers, rows, rows.size)
+  }
 }
 
 // The preview compares what the picks amount to now with what they would after the click's repair.
@@ -205,12 +242,13 @@ pub spec fn is_right_preview(
   rows: [Row],
   listings: [Listing],
   picks: [Pick],
+  locks: Locks,
   row: Size,
 ) -> Bool {
   opaque
 
   any repaired: List<Pick> {
-    is_right_repair(repaired, listings, picks, Pick { row, value: option.value })
+    is_right_repair(repaired, listings, picks, locks, Pick { row, value: option.value })
       and any now: Selection {
         is_right_selection(now, listings, picks) and any next: Selection {
           is_right_selection(next, listings, repaired) and describes(option, rows, row, now, next)

@@ -1,6 +1,6 @@
 // A download page in the terminal. Each argument is a click, as in `System=macOS Format=deb`.
 
-import picker { Change, Combination, Option, Picker, Row, View }
+import picker { Change, Choice, Combination, Option, Picker, Row, View }
 
 fn downloads() -> Picker {
   rows = [
@@ -67,8 +67,11 @@ fn hint(option: Option) -> Text {
     :compatible => ""
     :conflict => repairs
     :sold_out => if repairs.is_empty() { "unavailable" } else { "unavailable, {repairs}" }
+    :blocked => "blocked by {values_of(option.blocked_by)}"
   }
 }
+
+fn values_of(choices: [Choice]) -> Text { choices.map(choice => choice.value).join(" and ") }
 
 fn describe(change: Change) -> Text {
   value = change.after.value() else return "clears {change.row}"

@@ -8,16 +8,17 @@ proof fn preview_is_right(
   rows: [Row],
   listings: [Listing],
   picks: [Pick],
+  locks: Locks,
   row: Size,
   repaired: List<Pick>,
   now: Selection,
   next: Selection,
 ) {
-  require is_right_repair(repaired, listings, picks, Pick { row, value: option.value })
+  require is_right_repair(repaired, listings, picks, locks, Pick { row, value: option.value })
   require is_right_selection(now, listings, picks), is_right_selection(next, listings, repaired)
   require describes(option, rows, row, now, next)
 
-  claim is_right_preview(option, rows, listings, picks, row)
+  claim is_right_preview(option, rows, listings, picks, locks, row)
 }
 
 // A preview describes any repair and selections that follow the rules, since there's only one of
@@ -27,25 +28,26 @@ pub proof fn preview_comes_true(
   rows: [Row],
   listings: [Listing],
   picks: [Pick],
+  locks: Locks,
   row: Size,
   repaired: [Pick],
   now: Selection,
   next: Selection,
 ) {
   require listings.all_distinct(listing => listing.values), selection.is_one_per_row(picks)
-  require is_right_preview(option, rows, listings, picks, row)
-  require is_right_repair(repaired, listings, picks, Pick { row, value: option.value })
+  require is_right_preview(option, rows, listings, picks, locks, row)
+  require is_right_repair(repaired, listings, picks, locks, Pick { row, value: option.value })
   require now.rows.size == rows.size, is_right_selection(now, listings, picks)
   require next.rows.size == rows.size, is_right_selection(next, listings, repaired)
 
   claim describes(option, rows, row, now, next)
 
   clicked = Pick { row, value: option.value }
-  click.repair_keeps_one_per_row(repaired, listings, picks, clicked)
+  click.repair_keeps_one_per_row(repaired, listings, picks, locks, clicked)
   prove every other: List<Pick> {
-    if is_right_repair(other, listings, picks, clicked) { other == repaired }
+    if is_right_repair(other, listings, picks, locks, clicked) { other == repaired }
   } by {
-    click.repair_is_unique(other, repaired, listings, picks, clicked)
+    click.repair_is_unique(other, repaired, listings, picks, locks, clicked)
   }
 
   prove every other: Selection {
@@ -108,8 +110,8 @@ pub proof fn labels_show_what_is_ruled_out(
           and not is_compatible(listings, after, Pick { row, value: choice.value }))
     }
   } by {
-    labels_line_up(now.rows[row].options, rows, listings, before, row)
-    labels_line_up(next.rows[row].options, rows, listings, after, row)
+    labels_line_up(now.rows[row].options, rows, listings, before, locks, row)
+    labels_line_up(next.rows[row].options, rows, listings, after, locks, row)
   }
 }
 
@@ -119,9 +121,10 @@ proof fn labels_line_up(
   rows: [Row],
   listings: [Listing],
   picks: [Pick],
+  locks: Locks,
   row: Size,
 ) {
-  require row < rows.size, are_right_options(options, rows, listings, picks, row)
+  require row < rows.size, are_right_options(options, rows, listings, picks, locks, row)
 
   spec values = in_use(rows[row].values, listings, row)
 

@@ -2,11 +2,17 @@
 // combinations, the model tries every set of picks that could be given up.
 
 import picker {
-  Change, Choice, Combination, Label, Option, Outcome, Picker, Row, RowView, Selected, View,
+  Blocked, Change, Choice, Combination, Label, Option, Outcome, Picker, Row, RowView, Selected,
+  View,
 }
 import random
 
-data Model { rows: List<Row>, combinations: List<Combination>, picks: List<Choice> = [] }
+data Model {
+  rows: List<Row>,
+  combinations: List<Combination>,
+  picks: List<Choice> = [],
+  locks: List<Text> = [],
+}
 
 fn Model.having(self, choices: [Choice]) -> List<Combination> {
   @combinations.filter(combination => choices.all(choice => {
@@ -21,30 +27,57 @@ fn Model.can_get(self, choices: [Choice]) -> Bool {
 
 fn Model.exists(self, choices: [Choice]) -> Bool { not @having(choices).is_empty() }
 
+fn Model.locked_beside(self, clicked: Choice) -> List<Choice> {
+  @picks.filter(pick => pick.row != clicked.row and @locks.has(pick.row))
+}
+
+fn Model.by_row(self, choices: [Choice]) -> List<Choice> {
+  @rows.flat_map(row => choices.filter(choice => choice.row == row.name))
+}
+
 fn Model.label(self, clicked: Choice) -> Label {
   wanted = @picks.filter(pick => pick.row != clicked.row) + [clicked]
   if @can_get(wanted) { return :compatible }
-  if @exists(wanted) or not @can_get([clicked]) { :sold_out } else { :conflict }
+  if @exists(wanted) { return :sold_out }
+  needed = @locked_beside(clicked) + [clicked]
+  if @can_get(needed) { :conflict } else if @exists(needed) { :sold_out } else { :blocked }
+}
+
+// Returns every set of picks that could be kept, from the best to the worst.
+fn ways_to_keep(picks: [Choice]) -> List<List<Choice>> {
+  // Bit n says that the nth oldest pick is given up, so counting upward gives up older ones first.
+  ways = List.filled_by(1 << picks.size, given_up => {
+    var kept = List<Choice>()
+    for age, pick in picks {
+      if ((given_up >> age) & 1) == 0 { kept.push(pick) }
+    }
+
+    kept
+  })
+
+  ways.sorted_by(kept => -kept.size)
+}
+
+fn Model.most_kept(self, picks: [Choice], needed: [Choice]) -> List<Choice> {
+  ways_to_keep(picks).first_where(kept => {
+    if @can_get(needed) { @can_get(kept + needed) } else { @exists(kept + needed) }
+  }) else panic("what's needed doesn't exist")
 }
 
 fn Model.after(self, clicked: Choice) -> Model {
   others = @picks.filter(pick => pick.row != clicked.row)
   if @exists(others + [clicked]) { return Model { ..self, picks: others + [clicked] } }
+  if @label(clicked) == :blocked { return self }
+  locked = @locked_beside(clicked)
+  kept = locked + @most_kept(others.filter(pick => not locked.has(pick)), locked + [clicked])
+  Model { ..self, picks: others.filter(pick => kept.has(pick)) + [clicked] }
+}
 
-  // Bit n says that the nth oldest pick is given up, so counting upward gives up older ones first.
-  var best: List<Choice> = []
-  for given_up in 0..1 << others.size {
-    var kept = List<Choice>()
-    for age, pick in others {
-      if ((given_up >> age) & 1) == 0 { kept.push(pick) }
-    }
-
-    kept.push(clicked)
-    works = if @can_get([clicked]) { @can_get(kept) } else { @exists(kept) }
-    if works and kept.size > best.size { best = kept }
-  }
-
-  Model { ..self, picks: best }
+fn Model.blocked_by(self, clicked: Choice) -> List<Choice> {
+  if @label(clicked) != :blocked { return [] }
+  locked = @locked_beside(clicked)
+  kept = @most_kept(locked, [clicked])
+  @by_row(locked.filter(pick => not kept.has(pick)))
 }
 
 fn Model.selected(self, row: Row) -> Selected {
@@ -72,7 +105,13 @@ fn Model.option(self, clicked: Choice) -> Option {
   changes = @rows
     .map(row => Change { row: row.name, before: @selected(row), after: next.selected(row) })
     .filter(change => change.row != clicked.row and change.before != change.after)
-  Option { value: clicked.value, label: @label(clicked), changes, outcome: next.outcome() }
+  Option {
+    value: clicked.value,
+    label: @label(clicked),
+    changes,
+    outcome: next.outcome(),
+    blocked_by: @blocked_by(clicked),
+  }
 }
 
 fn Model.choices_in(self, row: Row) -> List<Choice> {
@@ -84,6 +123,7 @@ fn Model.view(self) -> View {
     name: row.name,
     selected: @selected(row),
     options: @choices_in(row).map(choice => @option(choice)),
+    is_locked: @locks.has(row.name),
   })
 
   View { rows, outcome: @outcome() }
@@ -98,8 +138,7 @@ fn Model.rules_out(self, clicked: Choice) -> List<Choice> {
 
 fn Model.gives_up(self, clicked: Choice) -> List<Choice> {
   next = @after(clicked)
-  lost = @picks.filter(pick => pick.row != clicked.row and not next.picks.has(pick))
-  @rows.flat_map(row => lost.filter(pick => pick.row == row.name))
+  @by_row(@picks.filter(pick => pick.row != clicked.row and not next.picks.has(pick)))
 }
 
 // Takes a click in both, and compares what they said beforehand and where they end up.
@@ -112,9 +151,28 @@ fn click_both(edit real: Picker, edit model: Model, clicked: Choice) {
   expect real.rules_out(clicked.row, clicked.value) == model.rules_out(clicked)
   option = real.view().row(clicked.row)?.option(clicked.value) else panic("it wasn't offered")
   expect option.gives_up() == model.gives_up(clicked)
-  real.pick(clicked.row, clicked.value)
+  if model.label(clicked) == :blocked {
+    blocked_by = model.blocked_by(clicked)
+    expect real.pick(clicked.row, clicked.value) fails Blocked { blocked_by }
+    var unlocked = copy real
+    for choice in blocked_by { unlocked.unlock(choice.row) }
+    expect unlocked.pick(clicked.row, clicked.value) succeeds
+  } else {
+    real.pick(clicked.row, clicked.value)
+  }
+
   model = model.after(clicked)
   expect real.picks() == model.picks
+}
+
+fn set_lock(edit real: Picker, edit model: Model, row: Str, is_locked: Bool) {
+  if is_locked {
+    real.lock(row)
+    model.locks.push(row)
+  } else {
+    real.unlock(row)
+    model.locks.retain(name => name != row)
+  }
 }
 
 // Up to six rows, since it takes five for two repairs to tie with two picks each.
@@ -163,7 +221,15 @@ test "random sessions agree with the model" { compare_session(each(0..150)) }
 // The seed is generated, so `stet test --for` keeps finding new sessions.
 test "generated sessions agree with the model" (seed: u32) { compare_session(seed) }
 
-fn compare_session(seed: Int) {
+test "random sessions with locks agree with the model" {
+  compare_session(each(0..150), has_locks: true)
+}
+
+test "generated sessions with locks agree with the model" (seed: u32) {
+  compare_session(seed, has_locks: true)
+}
+
+fn compare_session(seed: Int, has_locks: Bool = false) {
   var rng = random.new(seed)
   var model = random_model(edit rng)
   var real = Picker(model.rows, model.combinations)
@@ -171,10 +237,14 @@ fn compare_session(seed: Int) {
     expect real.view() == model.view()
     expect real.outcome() == model.outcome()
     take_random_step(edit real, edit model, edit rng)
+    if has_locks and rng.choice(model.rows) is some(row) {
+      set_lock(edit real, edit model, row.name, is_locked: rng.below(2) == 0)
+    }
   }
 
-  // The list of picks is all that it takes to restore a session.
+  // The lists of locks and picks are all that it takes to restore a session.
   var restored = Picker(model.rows, model.combinations)
+  for row in real.locks() { restored.lock(row) }
   for choice in real.picks() { restored.pick(choice.row, choice.value) }
   expect restored.view() == real.view()
   expect restored.picks() == real.picks()
@@ -200,7 +270,12 @@ test "every catalog of two rows with two values agrees with the model, after any
     }
   }
 
-  explore(Picker(model.rows, model.combinations), model, 3)
+  var real = Picker(model.rows, model.combinations)
+  for row in rows {
+    set_lock(edit real, edit model, row.name, is_locked: each(false, true))
+  }
+
+  explore(real, model, 3)
 }
 
 fn explore(real: Picker, model: Model, clicks_left: Int) {
