@@ -7,6 +7,7 @@ must not panic
 
 part laws
 
+import ./alternatives { are_right_alternatives, best_alternatives }
 import ./catalog { Listing, Locks, Pick, in_row_order }
 import ./click { Click, is_blocked, is_right_repair }
 import ./selection { has_all, is_one_per_row, is_right_outcome }
@@ -25,6 +26,7 @@ pub type View = view.View
 pub type RowView = view.RowView
 pub type Option = view.Option
 pub type Change = view.Change
+pub type Alternative = alternatives.Alternative
 
 // A name that the catalog doesn't have. A value that's in no combination counts as one.
 pub type NotFound = row(Text) | value(Choice) | item(Text)
@@ -269,6 +271,16 @@ pub fn Picker.outcome(self) -> Outcome {
   claim is_right_outcome(result, @listings, @picked)
 
   selection.select(@listings, @rows.size, @picked).outcome
+}
+
+// Returns up to `limit` available combinations that have every locked pick. Those that give up
+// fewer picks come first, then those that keep newer ones, and then the catalog's order decides.
+pub fn Picker.alternatives(self, limit: Size) -> List<Alternative> {
+  claim never panics
+  claim terminates
+  claim are_right_alternatives(result, @rows, @listings, @picked, @locked, limit)
+
+  best_alternatives(@rows, @listings, @picked, @locked, limit)
 }
 
 fn Picker.click_on(self, row: Str, value: Str) -> Click fails NotFound {

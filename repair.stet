@@ -26,8 +26,9 @@ pub fn missing_from(target: Listing, picks: [Pick]) -> List<Pick> {
   picks.filter(pick => not pick.is_in(target))
 }
 
-fn is_closer(a: Listing, b: Listing, picks: [Pick]) -> Bool {
+pub fn is_closer(a: Listing, b: Listing, picks: [Pick]) -> Bool {
   claim if result { is_as_close(a, b, picks) } else { is_as_close(b, a, picks) }
+  claim result != is_as_close(b, a, picks)
 
   kept_by_a = picks.count(pick => pick.is_in(a))
   kept_by_b = picks.count(pick => pick.is_in(b))

@@ -2,8 +2,8 @@
 // combinations, the model tries every set of picks that could be given up.
 
 import picker {
-  Blocked, Change, Choice, Combination, Label, Option, Outcome, Picker, Row, RowView, Selected,
-  View,
+  Alternative, Blocked, Change, Choice, Combination, Label, Option, Outcome, Picker, Row, RowView,
+  Selected, View,
 }
 import random
 
@@ -141,6 +141,21 @@ fn Model.gives_up(self, clicked: Choice) -> List<Choice> {
   @by_row(@picks.filter(pick => pick.row != clicked.row and not next.picks.has(pick)))
 }
 
+fn Model.alternatives(self) -> List<Alternative> {
+  var found = List<Alternative>()
+  for kept in ways_to_keep(@picks) {
+    gives_up = @by_row(@picks.filter(pick => not kept.has(pick)))
+    if gives_up.any(pick => @locks.has(pick.row)) { continue }
+    for combination in @having(kept) {
+      if combination.is_available and not found.any(other => other.values == combination.values) {
+        found.push(Alternative { item: combination.item, values: combination.values, gives_up })
+      }
+    }
+  }
+
+  found
+}
+
 // Takes a click in both, and compares what they said beforehand and where they end up.
 fn click_both(edit real: Picker, edit model: Model, clicked: Choice) {
   if not model.exists([clicked]) {
@@ -233,9 +248,11 @@ fn compare_session(seed: Int, has_locks: Bool = false) {
   var rng = random.new(seed)
   var model = random_model(edit rng)
   var real = Picker(model.rows, model.combinations)
-  for _ in 0..20 {
+  for step in 0..20 {
     expect real.view() == model.view()
     expect real.outcome() == model.outcome()
+    limit = [0, 1, 3, 100][step % 4]
+    expect real.alternatives(limit) == model.alternatives().first_items(limit)
     take_random_step(edit real, edit model, edit rng)
     if has_locks and rng.choice(model.rows) is some(row) {
       set_lock(edit real, edit model, row.name, is_locked: rng.below(2) == 0)
@@ -280,6 +297,7 @@ test "every catalog of two rows with two values agrees with the model, after any
 
 fn explore(real: Picker, model: Model, clicks_left: Int) {
   expect real.view() == model.view()
+  expect real.alternatives(4) == model.alternatives()
   if clicks_left == 0 { return }
   for clicked in model.rows.flat_map(row => model.choices_in(row)) {
     var next_real = copy real, next_model = copy model
