@@ -1,6 +1,7 @@
-// Finds what's in stock with the locked picks, from the closest to the furthest.
+// Finds what's in stock with the locked picks, closest first, and the picks that taking it leaves.
 
 import ./catalog { Choice, Listing, Locks, Pick, Row, in_row_order, named_by_row }
+import ./click
 import ./repair { is_as_close, is_closer, lost_by, missing_from }
 import ./selection { matches }
 
@@ -63,6 +64,14 @@ fn is_before(a: Size, b: Size, listings: [Listing], picks: [Pick]) -> Bool {
   }
 }
 
+// Returns the picks after the target is taken whole.
+pub fn picks_for(target: Listing, picks: [Pick]) -> List<Pick> {
+  claim result == after_taking(target, picks)
+
+  all = List.filled_by(target.values.size, row => Pick { row, value: target.values[row] })
+  picks.filter(pick => pick.is_in(target)) + all.filter(pick => not picks.has(pick))
+}
+
 // The claims are written in terms of these definitions, which are never compiled.
 
 pub spec fn qualifies(listing: Listing, picks: [Pick], locks: Locks) -> Bool {
@@ -122,4 +131,13 @@ pub spec fn are_right_alternatives(
       and found.size == order.size
       and every place, at in order { stands_for(found[place], listings[at], rows, picks) }
   }
+}
+
+// The picks that the target shares keep their age, and its other values follow in the rows' order.
+pub spec fn after_taking(target: Listing, picks: [Pick]) -> [Pick] {
+  click.kept_by(target, picks) + as_picks(target).filter(pick => not picks.has(pick))
+}
+
+pub spec fn as_picks(target: Listing) -> [Pick] {
+  range_list(0, target.values.size).map(row => Pick { row, value: target.values[row] })
 }

@@ -7,9 +7,10 @@ must not panic
 
 part laws
 
-import ./alternatives { are_right_alternatives, best_alternatives }
+import ./alternatives { after_taking, are_right_alternatives, best_alternatives, picks_for }
 import ./catalog { Listing, Locks, Pick, in_row_order }
 import ./click { Click, is_blocked, is_right_repair }
+import ./repair { lost_by, missing_from }
 import ./selection { has_all, is_one_per_row, is_right_outcome }
 import ./view {
   describes, is_right_view, is_ruled_out, names_the_blockers, ruled_out, selection_in, view_of,
@@ -46,11 +47,25 @@ NotFound is Shown {
 pub data Blocked { blocked_by: List<Choice> }
 
 Blocked is Shown {
-  fn text(self) -> Text { "locked picks are in the way: {quoted(@blocked_by)}" }
+  fn text(self) -> Text { blocked_message(@blocked_by) }
 }
 
-fn quoted(choices: [Choice]) -> Text {
-  choices.map(choice => "\"{choice.value}\" in the row \"{choice.row}\"").join(", ")
+// Why a combination wasn't taken. `blocked` has the locked picks that it lacks, in the rows' order.
+pub type TakeError = unknown | sold_out(Text) | blocked(List<Choice>)
+
+TakeError is Shown {
+  fn text(self) -> Text {
+    match self {
+      :unknown => "no combination has those values"
+      :sold_out(item) => "the item \"{item}\" is sold out"
+      :blocked(choices) => blocked_message(choices)
+    }
+  }
+}
+
+fn blocked_message(choices: [Choice]) -> Text {
+  named = choices.map(choice => "\"{choice.value}\" in the row \"{choice.row}\"")
+  "locked picks are in the way: {named.join(", ")}"
 }
 
 // A catalog, with one person's picks and locks. A copy shares the combinations, and picks and locks
@@ -112,6 +127,35 @@ pub fn Picker.pick(edit self, row: Str, value: Str) fails NotFound | Blocked {
   }
 
   @picked = answer.picks
+}
+
+// Picks a whole combination, such as an alternative, by its values in the rows' order. The picks
+// that it shares keep their age, and its other values become the newest picks, in the rows' order.
+pub fn Picker.take_combination(edit self, values: [Text]) fails TakeError {
+  claim never panics
+  claim terminates
+  claim if every listing in @listings { listing.values != values } { fails :unknown }
+  claim every target in @listings {
+    if target.values == values {
+      lacked = lost_by(target, click.in_locked_rows(old @picked, @locked))
+      if not target.is_available {
+        fails :sold_out(target.item)
+      } else if lacked.size > 0 {
+        fails :blocked(named) and named == catalog.named_by_row(lacked, @rows, @rows.size)
+      } else {
+        succeeds and @picked == after_taking(target, old @picked)
+      }
+    }
+  }
+
+  claim if fails { @picked == old @picked }
+  claim identical(self, Picker { ..old self, picked: @picked })
+
+  target = @listings.first_where(listing => listing.values == values) else fail :unknown
+  if not target.is_available { fail :sold_out(target.item) }
+  in_the_way = missing_from(target, @picked.filter(pick => @locked.has(pick.row)))
+  if not in_the_way.is_empty() { fail :blocked(in_row_order(in_the_way, @rows)) }
+  @picked = picks_for(target, @picked)
 }
 
 // Takes back a row's pick, if it has one. The row is filled in again if it has one possibility.

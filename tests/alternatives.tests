@@ -1,4 +1,4 @@
-import picker { Alternative, Choice, Combination, Picker, Row }
+import picker { Alternative, Choice, Combination, Picker, Row, TakeError }
 import ./shop { jeans, spelled }
 
 fn listed(shop: Picker, limit: Size) -> List<Text> {
@@ -55,4 +55,51 @@ test "combinations that share an item are separate alternatives" {
   )
 
   expect downloads.alternatives(10).map(found => found.values[0]) == ["arm64", "x64"]
+}
+
+test "taking a combination keeps the age of shared picks, and adds the others in row order" {
+  var shop = jeans("lock=Size Size=M Fit=slim Color=blue")
+  shop.take_combination(["M", "loose", "blue"])
+  expect spelled(shop.picks()) == "Size=M Color=blue Fit=loose"
+  expect shop.outcome() == :available("M-loose-blue")
+  shop.take_combination(["M", "slim", "red"])
+  expect spelled(shop.picks()) == "Size=M Fit=slim Color=red"
+}
+
+test "a combination is refused as unknown, else as sold out, else for a locked pick" {
+  var shop = jeans("lock=Size Size=M Fit=slim Color=blue")
+  shop.set_available(["L-slim-black"], false)
+  before = shop.view()
+  expect shop.take_combination(["M", "slim", "green"]) fails :unknown
+  expect shop.take_combination(["M", "slim"]) fails :unknown
+  expect shop.take_combination(["M", "slim", "red", "red"]) fails :unknown
+  expect shop.take_combination(["M", "loose", "black"]) fails :sold_out("M-loose-black")
+  expect shop.take_combination(["L", "slim", "black"]) fails :sold_out("L-slim-black")
+  expect shop.take_combination(["S", "slim", "red"]) fails :blocked([
+    Choice { row: "Size", value: "M" },
+  ])
+  expect spelled(shop.picks()) == "Size=M Fit=slim Color=blue"
+  expect shop.view() == before
+}
+
+test "taking a combination fills a locked row that has no pick, which is then protected" {
+  var shop = jeans("lock=Size Color=black")
+  shop.take_combination(["S", "slim", "red"])
+  expect spelled(shop.picks()) == "Size=S Fit=slim Color=red"
+  expect shop.take_combination(["L", "slim", "black"]) fails :blocked(_)
+}
+
+test "a product with no options is its own alternative, and an empty catalog has none" {
+  var mug = Picker([], [Combination { item: "mug", values: [] }]), empty = Picker([], [])
+  expect listed(mug, 10) == ["mug ()"]
+  expect mug.take_combination([]) succeeds
+  expect empty.alternatives(10).is_empty()
+  expect empty.take_combination([]) fails :unknown
+}
+
+test "a refusal says why the combination wasn't taken" {
+  expect TakeError.unknown.text() == "no combination has those values"
+  expect TakeError.sold_out("mug").text() == `the item "mug" is sold out`
+  expect TakeError.blocked([Choice { row: "Size", value: "M" }]).text()
+    == `locked picks are in the way: "M" in the row "Size"`
 }

@@ -180,6 +180,29 @@ fn click_both(edit real: Picker, edit model: Model, clicked: Choice) {
   expect real.picks() == model.picks
 }
 
+fn take_in_both(edit real: Picker, edit model: Model, values: [Text]) {
+  wanted = List.filled_by(values.size, at => Choice { row: model.rows[at].name, value: values[at] })
+  lacked =
+    model.by_row(model.picks.filter(pick => model.locks.has(pick.row) and not wanted.has(pick)))
+  [target] = model.having(wanted) else {
+    expect real.take_combination(values) fails :unknown
+    return
+  }
+
+  if not target.is_available {
+    expect real.take_combination(values) fails :sold_out(target.item)
+  } else if not lacked.is_empty() {
+    expect real.take_combination(values) fails :blocked(lacked)
+  } else {
+    real.take_combination(values)
+    expect real.outcome() == :available(target.item)
+    model.picks.retain(pick => wanted.has(pick))
+    for choice in wanted { model.picks.push_unique(choice) }
+  }
+
+  expect real.picks() == model.picks
+}
+
 fn set_lock(edit real: Picker, edit model: Model, row: Str, is_locked: Bool) {
   if is_locked {
     real.lock(row)
@@ -256,6 +279,11 @@ fn compare_session(seed: Int, has_locks: Bool = false) {
     take_random_step(edit real, edit model, edit rng)
     if has_locks and rng.choice(model.rows) is some(row) {
       set_lock(edit real, edit model, row.name, is_locked: rng.below(2) == 0)
+      if rng.below(4) == 0 and rng.choice(model.combinations) is some(combination) {
+        var values = copy combination.values
+        if rng.below(4) == 0 { rng.shuffle(edit values) }
+        take_in_both(edit real, edit model, values)
+      }
     }
   }
 
