@@ -1,6 +1,7 @@
-// A download page in the terminal. Each argument is a click, as in `System=macOS Format=deb`.
+// A download page in the terminal. Each argument is a click, as in `System=macOS Format=deb`, or
+// else `lock=ROW` or `unlock=ROW`.
 
-import picker { Change, Choice, Combination, Option, Picker, Row, View }
+import picker { Alternative, Change, Choice, Combination, Option, Picker, Row, View }
 
 fn downloads() -> Picker {
   rows = [
@@ -27,22 +28,28 @@ fn downloads() -> Picker {
 fn main() -> u8 {
   var page = downloads()
   for argument in Env.args() {
-    (row, rest) = argument.utf8_lossy().cut('=')
+    (name, rest) = argument.utf8_lossy().cut('=')
     value = rest else {
-      Log.line("write each click as ROW=VALUE, such as System=Linux")
+      Log.line("write each click as ROW=VALUE, such as System=Linux, or as lock=ROW or unlock=ROW")
       return 2
     }
 
-    page.pick(row, value)
+    match name {
+      "lock" => page.lock(value)
+      "unlock" => page.unlock(value)
+      else => page.pick(name, value)
+    }
   }
 
-  draw(page.view())
+  view = page.view()
+  draw(view)
+  if view.outcome is :sold_out(_) { draw_alternatives(page.alternatives(3)) }
   0
 }
 
 fn draw(view: View) {
   for row in view.rows {
-    Console.print(row.name)
+    Console.print(if row.is_locked { "{row.name} (locked)" } else { row.name })
     for option in row.options {
       mark = match row.selected {
         :picked(value) if value == option.value => "(*)"
@@ -61,13 +68,20 @@ fn draw(view: View) {
   })
 }
 
+fn draw_alternatives(alternatives: [Alternative]) {
+  if alternatives.is_empty() { Console.print("Nothing is available with the locked picks.") }
+  for alternative in alternatives {
+    Console.print("  Try {alternative.item}, which gives up {values_of(alternative.gives_up)}")
+  }
+}
+
 fn hint(option: Option) -> Text {
   repairs = option.changes.filter(change => change.before is :picked(_)).map(describe).join(" and ")
   match option.label {
     :compatible => ""
     :conflict => repairs
     :sold_out => if repairs.is_empty() { "unavailable" } else { "unavailable, {repairs}" }
-    :blocked => "blocked by {values_of(option.blocked_by)}"
+    :blocked => "blocked by {values_of(option.blocked_by)}, which you locked"
   }
 }
 

@@ -31,3 +31,45 @@ test "a click that's misspelled draws nothing" {
   expect run(["Linux"]) == (2, "")
   expect run(["System=BeOS"]) == (1, "")
 }
+
+test "the page shows locks, what they block, and alternatives that keep them" {
+  (code, page) = run(["lock=System", "System=Windows", "Processor=arm64"])
+  expect code == 0
+  expect page == """
+    System (locked)
+      ( ) Linux
+      ( ) macOS
+      (*) Windows  unavailable
+    Processor
+      ( ) x64
+      (*) arm64    unavailable
+      ( ) riscv64  blocked by Windows, which you locked
+    Format
+      ( ) deb      blocked by Windows, which you locked
+      ( ) dmg      blocked by Windows, which you locked
+      (=) zip      unavailable
+    Sorry, app-win-arm64.zip isn't available.
+      Try app-win-x64.zip, which gives up arm64
+
+    """
+}
+
+test "the page lists three alternatives once the row is unlocked" {
+  (_, page) = run(["lock=System", "System=Windows", "Processor=arm64", "unlock=System"])
+  expect page.lines().last_items(4) == [
+    "Sorry, app-win-arm64.zip isn't available.",
+    "  Try app-arm64.deb, which gives up Windows",
+    "  Try app.dmg, which gives up Windows",
+    "  Try app-win-x64.zip, which gives up arm64",
+  ]
+}
+
+test "the page says when the locks leave no alternative" {
+  (_, page) = run(["lock=System", "lock=Processor", "System=Windows", "Processor=arm64"])
+  expect page.ends_with("isn't available.\nNothing is available with the locked picks.\n")
+}
+
+test "a blocked click, or a lock on an unknown row, draws nothing" {
+  expect run(["lock=System", "System=Windows", "Format=deb"]) == (1, "")
+  expect run(["lock=Color"]) == (1, "")
+}
