@@ -1,5 +1,7 @@
 // Finds what's in stock with the locked picks, closest first, and the picks that taking it leaves.
 
+part proofs/alternatives
+
 import ./catalog { Choice, Listing, Locks, Pick, Row, in_row_order, named_by_row }
 import ./click
 import ./repair { is_as_close, is_closer, lost_by, missing_from }
@@ -30,10 +32,23 @@ pub fn best_alternatives(
 fn best_positions(listings: [Listing], picks: [Pick], locks: Locks, limit: Size) -> List<Size> {
   claim is_right_order(result, listings, picks, locks, limit)
 
+  if limit == 0 { return [] }
   locked = picks.filter(pick => locks.has(pick.row))
+  proof ranking_is_total(listings, picks)
   var shortlist = List<Size>()
   var to_beat: Size? = none
   for at, listing in listings {
+    invariant shortlist.all_distinct(kept => kept)
+    invariant every kept in shortlist { kept < at and qualifies(listings[kept], picks, locks) }
+    invariant if to_beat is some(last) { shortlist.has(last) and shortlist.size >= limit }
+    invariant every other in 0..at {
+      if qualifies(listings[other], picks, locks) {
+        shortlist.has(other) == makes_the_cut(other, to_beat, listings, picks)
+      }
+    }
+
+    prove qualifies(listing, picks, locks)
+      == (listing.is_available and selection.has_all(listing, locked))
     if not listing.is_available or not matches(listing, locked) { continue }
     if to_beat is some(last) and not is_before(at, last, listings, picks) { continue }
     shortlist.push(at)
@@ -48,7 +63,19 @@ fn best_positions(listings: [Listing], picks: [Pick], locks: Locks, limit: Size)
 }
 
 fn keep_best(edit positions: List<Size>, listings: [Listing], picks: [Pick], limit: Size) {
+  proved require positions.all_distinct(at => at), every at in positions { at < listings.size }
+
+  claim positions.size == min(limit, old positions.size) and positions.all_distinct(at => at)
+  claim every at in positions { (old positions).has(at) }
+  claim is_best_first(positions, listings, picks)
+  claim every other in old positions {
+    positions.has(other) or every at in positions { comes_before(at, other, listings, picks) }
+  }
+
+  proof ranking_is_total(listings, picks)
   positions.sort_with((a, b) => is_before(a, b, listings, picks))
+  prove positions.all_distinct(at => at)
+  prove is_best_first(positions, listings, picks)
   positions.truncate(limit)
 }
 
@@ -69,6 +96,7 @@ pub fn picks_for(target: Listing, picks: [Pick]) -> List<Pick> {
   claim result == after_taking(target, picks)
 
   all = List.filled_by(target.values.size, row => Pick { row, value: target.values[row] })
+  prove all == as_picks(target)
   picks.filter(pick => pick.is_in(target)) + all.filter(pick => not picks.has(pick))
 }
 
@@ -82,8 +110,16 @@ pub spec fn qualifies(listing: Listing, picks: [Pick], locks: Locks) -> Bool {
 
 // The listing at `a` is closer than the one at `b`, or else as close and earlier in the catalog.
 pub spec fn comes_before(a: Int, b: Int, listings: [Listing], picks: [Pick]) -> Bool {
+  opaque
+
   is_as_close(listings[a], listings[b], picks)
     and (a < b or not is_as_close(listings[b], listings[a], picks))
+}
+
+pub spec fn is_best_first(order: [Size], listings: [Listing], picks: [Pick]) -> Bool {
+  every later in 0..order.size {
+    every earlier in 0..later { comes_before(order[earlier], order[later], listings, picks) }
+  }
 }
 
 // `order` has the positions of listings that qualify, best first. One is only left out if there's
@@ -97,9 +133,7 @@ pub spec fn is_right_order(
 ) -> Bool {
   order.size <= limit
     and (every at in order { at < listings.size and qualifies(listings[at], picks, locks) })
-    and (every later in 0..order.size {
-      every earlier in 0..later { comes_before(order[earlier], order[later], listings, picks) }
-    })
+    and is_best_first(order, listings, picks)
     and every other, listing in listings {
       if qualifies(listing, picks, locks) and not order.has(other) {
         order.size == limit and every at in order { comes_before(at, other, listings, picks) }

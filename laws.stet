@@ -50,6 +50,11 @@ fn click_labeled(edit shop: Picker, row: Size, value: Text, label: Label) {
   spec others = click.in_other_rows(shop.picked, row)
   prove every pick in shop.picked { pick.row == row or others.has(pick) }
   shop.pick(shop.rows[row].name, value)
+  prove shop.picked.has(Pick { row, value })
+  prove every pick in click.in_locked_rows(others, shop.locked) { shop.picked.has(pick) }
+  prove if every pick in others { shop.picked.has(pick) } {
+    click.exists_with(shop.listings, others, Pick { row, value })
+  }
 }
 
 // Clicks on an option of the view `before`, and returns the view that the person sees next.

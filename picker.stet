@@ -155,6 +155,7 @@ pub fn Picker.take_combination(edit self, values: [Text]) fails TakeError {
   if not target.is_available { fail :sold_out(target.item) }
   in_the_way = missing_from(target, @picked.filter(pick => @locked.has(pick.row)))
   if not in_the_way.is_empty() { fail :blocked(in_row_order(in_the_way, @rows)) }
+  proof alternatives.taking_picks_each_row(target, @picked)
   @picked = picks_for(target, @picked)
 }
 

@@ -1,0 +1,70 @@
+// Lemmas about the order of alternatives, and about taking one.
+
+part of alternatives
+
+// The listing at this position is no further than the one to beat, if there is one yet.
+spec fn makes_the_cut(at: Int, to_beat: Size?, listings: [Listing], picks: [Pick]) -> Bool {
+  last = to_beat else return true
+  at == last or comes_before(at, last, listings, picks)
+}
+
+// Of two listings, just one comes first, and the order has no cycles.
+proof fn ranking_is_total(listings: [Listing], picks: [Pick]) {
+  claim every a in 0..listings.size {
+    every b in 0..listings.size {
+      comes_before(a, b, listings, picks) == (a != b and not comes_before(b, a, listings, picks))
+    }
+  } by {
+    repair.one_is_as_close(listings[a], listings[b], picks)
+  }
+
+  claim every a in 0..listings.size {
+    every b in 0..listings.size {
+      every c in 0..listings.size {
+        if comes_before(a, b, listings, picks) and comes_before(b, c, listings, picks) {
+          comes_before(a, c, listings, picks)
+        }
+      }
+    }
+  } by {
+    ranking_is_transitive(a, b, c, listings, picks)
+  }
+}
+
+proof fn ranking_is_transitive(a: Int, b: Int, c: Int, listings: [Listing], picks: [Pick]) {
+  require 0 <= a < listings.size, 0 <= b < listings.size, 0 <= c < listings.size
+  require comes_before(a, b, listings, picks), comes_before(b, c, listings, picks)
+
+  claim comes_before(a, c, listings, picks)
+
+  repair.closeness_is_transitive(listings[a], listings[b], listings[c], picks)
+
+  // If `a` and `c` tie, all three do, and the catalog's order decides.
+  if is_as_close(listings[c], listings[a], picks) {
+    repair.closeness_is_transitive(listings[b], listings[c], listings[a], picks)
+    repair.closeness_is_transitive(listings[c], listings[a], listings[b], picks)
+  }
+}
+
+pub proof fn taking_picks_each_row(target: Listing, picks: [Pick]) {
+  require selection.is_one_per_row(picks)
+
+  spec after = after_taking(target, picks)
+
+  claim selection.is_one_per_row(after) and selection.has_all(target, after)
+  claim every row, value in target.values { after.has(Pick { row, value }) }
+
+  all = as_picks(target)
+  kept = click.kept_by(target, picks)
+  added = all.filter(pick => not picks.has(pick))
+  selection.rows_differ(picks)
+  prove every row, value in target.values { all[row] == Pick { row, value } }
+  prove all.all_distinct(pick => pick.row)
+  prove kept.all_distinct(pick => pick.row)
+  prove added.all_distinct(pick => pick.row)
+  prove every old_pick in kept {
+    every new_pick in added { old_pick.row != new_pick.row }
+  }
+
+  prove after.all_distinct(pick => pick.row)
+}
