@@ -178,3 +178,11 @@ pub spec fn is_real_fault(error: CatalogError, rows: [Row], combinations: [Combi
 pub spec fn is_listed_twice(choice: Choice, row: Row) -> Bool {
   row.name == choice.row and row.values.count(value => value == choice.value) > 1
 }
+
+pub proof fn just_the_picks_are_named(picks: [Pick], rows: [Row]) {
+  claim every choice: Choice {
+    named_by_row(picks, rows, rows.size).has(choice) == any row, named in rows {
+      named.name == choice.row and picks.has(Pick { row, value: choice.value })
+    }
+  }
+}

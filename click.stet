@@ -230,3 +230,30 @@ pub proof fn repair_is_unique(
     filter_same(others, pick => pick.is_in(best), pick => pick.is_in(rival))
   }
 }
+
+pub proof fn blockers_are_unique(
+  a: [Pick],
+  b: [Pick],
+  listings: [Listing],
+  picks: [Pick],
+  locks: Locks,
+  clicked: Pick,
+) {
+  require are_in_the_way(a, listings, picks, locks, clicked)
+  require are_in_the_way(b, listings, picks, locks, clicked)
+
+  claim a == b
+
+  locked = in_locked_rows(in_other_rows(picks, clicked.row), locks)
+  prove every best in listings {
+    every rival in listings {
+      if is_best_target(best, listings, locked, [], clicked)
+          and is_best_target(rival, listings, locked, [], clicked) {
+        lost_by(best, locked) == lost_by(rival, locked)
+      }
+    }
+  } by {
+    repair.ties_keep_the_same(best, rival, locked)
+    filter_same(locked, pick => not pick.is_in(best), pick => not pick.is_in(rival))
+  }
+}

@@ -70,6 +70,11 @@ fn click_previewed(edit shop: Picker, before: View, row: Size, option: Option) -
   // The preview had the outcome, and listed just the other rows that changed, in order.
   claim succeeds and describes(option, shop.rows, row, selection_in(before), selection_in(result))
 
+  // A blocked value's preview is of nothing happening.
+  claim if option.label == :blocked {
+    option.changes.is_empty() and option.outcome == before.outcome
+  }
+
   // No pick in another row is lost without a warning, and no warning is a false alarm.
   claim every choice: Choice {
     option.gives_up().has(choice)
@@ -85,6 +90,12 @@ fn click_previewed(edit shop: Picker, before: View, row: Size, option: Option) -
   proof view.preview_comes_true(
     option, shop.rows, shop.listings, picks, shop.locked, row, shop.picked, now, next,
   )
+  prove if option.label == :blocked { now == next } by {
+    prove shop.picked == picks
+    selection.selection_is_unique(now, next, shop.listings, picks)
+  }
+
+  prove if now == next { view.changed_rows(row, now, next, shop.rows.size).size == 0 }
   proof view.warnings_come_true(option, shop.rows, picks, row, shop.picked, now, next)
   after
 }
@@ -99,6 +110,7 @@ fn restore(edit shop: Picker, saved: Picker) {
 
   // No pick is refused or lost, and each is as old as it was.
   claim succeeds and shop.picked == saved.picked
+  claim identical(shop.locked, old shop.locked)
 
   for age, choice in saved.picks() {
     invariant shop.picked == saved.picked[..age]

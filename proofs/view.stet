@@ -133,3 +133,24 @@ proof fn labels_line_up(
       and (options[at].label == :compatible) == is_compatible(listings, picks, Pick { row, value })
   }
 }
+
+pub proof fn named_blockers_are(
+  blockers: [Pick],
+  named: [Choice],
+  rows: [Row],
+  listings: [Listing],
+  picks: [Pick],
+  locks: Locks,
+  clicked: Pick,
+) {
+  require are_in_the_way(blockers, listings, picks, locks, clicked)
+  require names_the_blockers(named, rows, listings, picks, locks, clicked)
+
+  claim named == named_by_row(blockers, rows, rows.size)
+
+  prove every other: List<Pick> {
+    if are_in_the_way(other, listings, picks, locks, clicked) { other == blockers }
+  } by {
+    click.blockers_are_unique(other, blockers, listings, picks, locks, clicked)
+  }
+}
