@@ -19,10 +19,18 @@ must terminate
 import local/picker { Combination, Picker, Row }
 
 // Makes every public call, on any catalog and with any names.
-pub fn browse(take rows: List<Row>, combinations: [Combination], row: Str, value: Str) -> Bool {
+pub fn browse(
+  take rows: List<Row>,
+  combinations: [Combination],
+  row: Str,
+  value: Str,
+  limit: Size,
+) -> Bool {
   var shop = Picker(rows, combinations)
   shop.set_available(combinations.map(combination => combination.item), true)
+  shop.lock(row)
   shop.pick(row, value)
+  for alternative in shop.alternatives(limit) { shop.take_combination(alternative.values) }
   view = shop.view()
   shown = view.row(row) else return false
   option = shown.option(shown.selected.value() else value) else return false
@@ -30,12 +38,13 @@ pub fn browse(take rows: List<Row>, combinations: [Combination], row: Str, value
     shop.clear(choice.row)
   }
 
+  for name in shop.locks() { shop.unlock(name) }
   shop.clear_all()
   shop.outcome() == option.outcome
 }
 
 fn main() {
-  _ = browse([], [], "Size", "S") catch error { Console.print("{error}") }
+  _ = browse([], [], "Size", "S", 3) catch error { Console.print("{error}") }
 }
 END
 

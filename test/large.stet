@@ -33,9 +33,46 @@ fn run_shape(row_count: Size, value_count: Size, count: Size) {
   report("{2 * row_count} picks", edit start)
   _ = shop.view()
   report("last view", edit start)
+  run_alternatives(shop, count, edit start)
+  run_locks(shop, rows, edit start)
   shop.set_available(combinations.map(combination => combination.item), false)
   report("selling out", edit start)
   if shop.outcome() != :sold_out(combinations[1].item) { panic("the item didn't sell out") }
+}
+
+fn run_alternatives(take shop: Picker, count: Size, edit start: MonotonicTime) {
+  for_ten = best_time(() => { _ = shop.alternatives(10) })
+  for_view = best_time(() => { _ = shop.view() })
+  Console.print("  ten alternatives: {for_ten.ms()} ms")
+  if for_ten > for_view { panic("ten alternatives took longer than a view") }
+
+  start = Clock.monotonic()
+  all = shop.alternatives(count)
+  report("all alternatives", edit start)
+  if all.size != count { panic("an alternative was left out") }
+  furthest = all[count - 1]
+  shop.take_combination(furthest.values)
+  report("taking one", edit start)
+  if shop.outcome() != :available(furthest.item) { panic("{furthest.item} wasn't taken") }
+}
+
+fn run_locks(take shop: Picker, rows: [Row], edit start: MonotonicTime) {
+  for lock_count in [1, rows.size] {
+    for row in rows[..lock_count] { shop.lock(row.name) }
+    _ = shop.view()
+    report("view with {lock_count} locked", edit start)
+  }
+}
+
+// Takes the best of three runs, so that a pause on a busy machine can't decide a comparison.
+fn best_time(work: fn()) -> Duration {
+  times = List.filled_by(3, _ => {
+    start = Clock.monotonic()
+    work()
+    Clock.monotonic() - start
+  })
+
+  times.sorted()[0]
 }
 
 fn random_combinations(rows: [Row], count: Size) -> List<Combination> {
