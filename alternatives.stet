@@ -38,6 +38,7 @@ fn best_positions(listings: [Listing], picks: [Pick], locks: Locks, limit: Size)
   var shortlist = List<Size>()
   var to_beat: Size? = none
   for at, listing in listings {
+    // Of the listings so far that qualify, the shortlist has just those up to `to_beat`, once each.
     invariant shortlist.all_distinct(kept => kept)
     invariant every kept in shortlist { kept < at and qualifies(listings[kept], picks, locks) }
     invariant if to_beat is some(last) { shortlist.has(last) and shortlist.size >= limit }
@@ -47,8 +48,6 @@ fn best_positions(listings: [Listing], picks: [Pick], locks: Locks, limit: Size)
       }
     }
 
-    prove qualifies(listing, picks, locks)
-      == (listing.is_available and selection.has_all(listing, locked))
     if not listing.is_available or not matches(listing, locked) { continue }
     if to_beat is some(last) and not is_before(at, last, listings, picks) { continue }
     shortlist.push(at)
@@ -74,8 +73,6 @@ fn keep_best(edit positions: List<Size>, listings: [Listing], picks: [Pick], lim
 
   proof ranking_is_total(listings, picks)
   positions.sort_with((a, b) => is_before(a, b, listings, picks))
-  prove positions.all_distinct(at => at)
-  prove is_best_first(positions, listings, picks)
   positions.truncate(limit)
 }
 

@@ -28,8 +28,6 @@ pub fn in_row_order(picks: [Pick], rows: [Row]) -> List<Choice> {
 
   var choices = List<Choice>()
   for at, row in rows {
-    invariant choices == named_by_row(picks, rows, at)
-
     in_row = picks.filter(pick => pick.row == at)
     choices.append(in_row.map(pick => Choice { row: row.name, value: pick.value }))
   }

@@ -48,7 +48,6 @@ fn click_labeled(edit shop: Picker, row: Size, value: Text, label: Label) {
   }
 
   spec others = click.in_other_rows(shop.picked, row)
-  prove every pick in shop.picked { pick.row == row or others.has(pick) }
   shop.pick(shop.rows[row].name, value)
   prove shop.picked.has(Pick { row, value })
   prove every pick in click.in_locked_rows(others, shop.locked) { shop.picked.has(pick) }
@@ -183,8 +182,6 @@ pub proof fn automatic_choice_hides_nothing(shop: Picker, shown: View, row: Size
   claim every option in shown.rows[row].options {
     option.value == value or option.label != :compatible
   }
-
-  prove click.in_other_rows(shop.picked, row) == shop.picked
 }
 
 // Whatever is picked, every value of every combination is there to be clicked.

@@ -107,10 +107,6 @@ fn take_listed(
   proof catalog.just_the_picks_are_named(lost_by(target, picks), shop.rows)
   shop.take_combination(chosen.values)
   prove shop.picked == after_taking(target, picks)
-  prove every pick: Pick {
-    lost_by(target, picks).has(pick) == (picks.has(pick) and not shop.picked.has(pick))
-  }
-
   prove every listing in shop.listings {
     if has_all(listing, shop.picked) { listing.values == target.values }
   }

@@ -11,6 +11,7 @@ pub fn closest(targets: [Listing], picks: [Pick]) -> Listing {
 
   var best = 0
   for at in 1..targets.size {
+    // `best` is the closest so far.
     invariant every target in targets[..at] { is_as_close(targets[best], target, picks) }
 
     if is_closer(targets[at], targets[best], picks) { best = at }
@@ -68,23 +69,8 @@ pub proof fn ties_keep_the_same(a: Listing, b: Listing, picks: [Pick]) {
   prove picks.find_last_where(pick => pick.is_in(a) != pick.is_in(b)) is none
 }
 
-pub proof fn one_is_as_close(a: Listing, b: Listing, picks: [Pick]) {
-  claim is_as_close(a, b, picks) or is_as_close(b, a, picks)
-
-  if picks.find_last_where(pick => pick.is_in(a) != pick.is_in(b)) is some(newest) {
-    prove if picks[newest].is_in(a) { favors_newer(a, b, picks) } else { favors_newer(b, a, picks) }
-  }
-}
-
 pub proof fn closeness_is_transitive(a: Listing, b: Listing, c: Listing, picks: [Pick]) {
   require is_as_close(a, b, picks), is_as_close(b, c, picks)
 
   claim is_as_close(a, c, picks)
-
-  // The newest pick that any two of them dispute is kept by `a` and given up by `c`.
-  disputed =
-    picks.find_last_where(pick => pick.is_in(a) != pick.is_in(b) or pick.is_in(b) != pick.is_in(c))
-  if favors_newer(a, b, picks) and favors_newer(b, c, picks) and disputed is some(newest) {
-    prove picks[newest].is_in(a) and not picks[newest].is_in(c)
-  }
 }

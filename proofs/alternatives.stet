@@ -14,8 +14,6 @@ proof fn ranking_is_total(listings: [Listing], picks: [Pick]) {
     every b in 0..listings.size {
       comes_before(a, b, listings, picks) == (a != b and not comes_before(b, a, listings, picks))
     }
-  } by {
-    repair.one_is_as_close(listings[a], listings[b], picks)
   }
 
   claim every a in 0..listings.size {
@@ -55,16 +53,7 @@ pub proof fn taking_picks_each_row(target: Listing, picks: [Pick]) {
   claim every row, value in target.values { after.has(Pick { row, value }) }
 
   all = as_picks(target)
-  kept = click.kept_by(target, picks)
-  added = all.filter(pick => not picks.has(pick))
   selection.rows_differ(picks)
   prove every row, value in target.values { all[row] == Pick { row, value } }
-  prove all.all_distinct(pick => pick.row)
-  prove kept.all_distinct(pick => pick.row)
-  prove added.all_distinct(pick => pick.row)
-  prove every old_pick in kept {
-    every new_pick in added { old_pick.row != new_pick.row }
-  }
-
   prove after.all_distinct(pick => pick.row)
 }
