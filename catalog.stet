@@ -28,6 +28,9 @@ pub fn in_row_order(picks: [Pick], rows: [Row]) -> List<Choice> {
 
   var choices = List<Choice>()
   for at, row in rows {
+    // `choices` has the picks of the earlier rows.
+    invariant choices == named_by_row(picks, rows, at)
+
     in_row = picks.filter(pick => pick.row == at)
     choices.append(in_row.map(pick => Choice { row: row.name, value: pick.value }))
   }

@@ -36,13 +36,15 @@ pub fn click(offers: [Listing], picks: [Pick], locks: Locks, clicked: Pick) -> C
 
   locked = others.filter(pick => locks.has(pick.row))
   allowed = offers.filter(offer => matches(offer, locked))
+  prove allowed.is_empty() == is_blocked(offers, picks, locks, clicked)
   if allowed.is_empty() {
     nearest = closest(prefer_available(offers), locked)
+    prove offers.has(nearest) and is_best_target(nearest, offers, locked, [], clicked)
     return Click { label: :blocked, picks, blocked_by: missing_from(nearest, locked) }
   }
 
   target = closest(prefer_available(allowed), others)
-  prove offers.has(target)
+  prove offers.has(target) and is_best_target(target, offers, others, locked, clicked)
   prove others.filter(pick => pick.is_in(target)) == kept_by(target, others)
   Click {
     label: if target.is_available { :conflict } else { :sold_out },

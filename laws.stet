@@ -139,6 +139,8 @@ internal proof fn no_pick_is_lost_needlessly(
   spec others = click.in_other_rows(shop.picked, clicked.row)
 
   claim after.size >= others.count(pick => pick.is_in(rival)) + 1
+
+  prove has_all(rival, click.in_locked_rows(others, shop.locked))
 }
 
 // Nobody is told of an item that differs from what the rows show, or is misled about its stock.

@@ -47,6 +47,9 @@ pub fn matches(listing: Listing, picks: [Pick]) -> Bool {
 
 // Returns the listings that are available, or all of them if none is.
 pub fn prefer_available(listings: [Listing]) -> List<Listing> {
+  claim result.is_empty() == listings.is_empty()
+  claim every listing in result { listings.has(listing) }
+
   available = listings.filter(listing => listing.is_available)
   if available.is_empty() { copy listings } else { available }
 }
@@ -170,6 +173,12 @@ pub proof fn rows_differ(picks: [Pick]) {
   require is_one_per_row(picks)
 
   claim picks.all_distinct(pick => pick.row)
+}
+
+pub proof fn differing_rows_have_one_pick(picks: [Pick]) {
+  require picks.all_distinct(pick => pick.row)
+
+  claim is_one_per_row(picks)
 }
 
 // The listings that lack one of the picks make no difference, so a caller can leave them out.

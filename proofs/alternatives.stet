@@ -55,5 +55,5 @@ pub proof fn taking_picks_each_row(target: Listing, picks: [Pick]) {
   all = as_picks(target)
   selection.rows_differ(picks)
   prove every row, value in target.values { all[row] == Pick { row, value } }
-  prove after.all_distinct(pick => pick.row)
+  selection.differing_rows_have_one_pick(after)
 }
