@@ -2,6 +2,7 @@
 Runs several rows of choices, such as a shirt's size and color, over a sparse list of the
 combinations that really exist. It labels each value, previews each click, repairs a conflicting
 selection with the fewest changes, fills in rows that have one possibility, and resolves the item.
+A row can be locked so that repairs keep its pick, and it can list what's in stock instead.
 It draws nothing and uses no ports.
 
 Add it with `stet add DIR local/picker`, where DIR is this folder.
@@ -40,22 +41,28 @@ Buy green-l
 ```
 
 demo/main.stet is a whole download page in the terminal. Build it with
-`stet build demo/main.stet -o tmp/demo`, and try `tmp/demo System=Windows Format=zip`.
+`stet build demo/main.stet -o tmp/demo`, and try `tmp/demo System=Windows Format=zip`, or
+`tmp/demo lock=System System=Windows Processor=arm64` for blocked values and an alternative.
 
 ## Calls
 | Call | What it does |
 |-|-|
-| `Picker(rows, combinations)` | Starts with nothing picked. Fails with a `CatalogError` if a row, value or combination is repeated, or a combination doesn't have one listed value for each row. |
-| `pick(row, value)` | Makes the value the newest pick, and gives up any picks that it has to. |
-| `clear(row)`, `clear_all()` | Takes picks back. |
-| `view()` | Returns the outcome, and each row with its `selected` value and its `options`. |
+| `Picker(rows, combinations)` | Starts with nothing picked or locked. Fails with a `CatalogError` if a row, value or combination is repeated, or a combination doesn't have one listed value for each row. |
+| `pick(row, value)` | Makes the value the newest pick, and gives up any unlocked picks that it has to. Fails with `Blocked` if the value is blocked. |
+| `clear(row)`, `clear_all()` | Takes picks back, locked or not. |
+| `lock(row)`, `unlock(row)` | Protects the row's pick from changes in other rows, or stops doing so. The row needn't have a pick yet, and stays locked until it's unlocked. |
+| `view()` | Returns the outcome, and each row with its `selected` value, its `options` and `is_locked`. |
 | `outcome()` | Returns `:available(item)`, `:undecided` or `:sold_out(item?)`. |
 | `rules_out(row, value)` | Returns the values that are compatible now, and wouldn't be after that click. |
+| `alternatives(limit)` | Returns up to `limit` available combinations that have every locked pick, each with its `item`, its `values` and the picks that it `gives_up`. Those that give up fewer come first, then those that keep newer picks, and then the catalog's order decides. |
+| `take_combination(values)` | Picks a whole combination. Shared picks keep their age, and its other values become the newest. Fails with a `TakeError`: `:unknown`, else `:sold_out(item)`, else `:blocked(picks)` with the locked picks that it lacks. |
 | `set_available(items, is_available)` | Updates the stock. It never changes the picks. |
 | `picks()` | Returns the picks, oldest first. Pick them in order to restore a session. |
+| `locks()` | Returns the locked rows' names. Lock them before or after the picks to restore a session. |
 
-A call that names an unknown row, value or item fails with `NotFound`, and changes nothing. A value
-that's in no combination counts as unknown, even if its row lists it.
+A call that fails changes nothing. Apart from `take_combination`, one that names an unknown row,
+value or item fails with `NotFound`. A value that's in no combination counts as unknown, even if its
+row lists it.
 
 A row's `selected` is `:empty`, `:picked(value)` or `:automatic(value)`. Each of its options has a
 `label`, and a preview of the click: the `changes` to other rows, each with its `before` and `after`,
@@ -64,20 +71,27 @@ and the `outcome`. `gives_up()` lists just the picks that would go.
 | Label | With the picks in the other rows, the value | Picking it |
 |-|-|-|
 | `:compatible` | leads to an available combination | keeps those picks |
-| `:sold_out` | exists but isn't available, or else is available nowhere | keeps them if it exists with them, and otherwise as many as it can. The outcome is sold out |
-| `:conflict` | doesn't exist, but is available with other picks | gives up as few as it takes to reach an available combination, the older ones in a tie |
+| `:sold_out` | exists but isn't available, or else that's so with just the locked ones | keeps them if it exists with them, and otherwise the locked ones and as many others as it can. The outcome is sold out |
+| `:conflict` | doesn't exist, but is available with just the locked ones, if any | gives up as few unlocked ones as it takes to reach an available combination, the older ones in a tie |
+| `:blocked` | doesn't exist even with just the locked ones | fails, and changes nothing |
 
-Automatic choices never cause a conflict. NOTES.md has the finer points. Two matter to any screen:
+A blocked option and its `Blocked` failure both have `blocked_by`, in row order. That's the fewest
+locked picks that would have to go for the value to be available, or to exist if it's available
+nowhere. It supposes that the other locked picks stay, so "Not made in M" may mean "in M and slim".
+
+Automatic choices never cause a conflict, and no lock protects one. NOTES.md has the finer points.
+Two matter to any screen:
 - **Sell the item in the view that you drew.** A change of stock can move an automatic choice, so a
   later `outcome()`, or a restored session, may name another item.
-- **Offer a way to clear a pick.** When the picks are sold out, every value may be labeled sold out,
-  though something that differs in two rows is available.
+- **Offer `alternatives` when the picks are sold out.** Every value may then be labeled sold out or
+  blocked, though something that differs in two rows is available. If there are none, offer to unlock.
 
 ## Speed
 With 100,000 combinations in six rows of ten values, a view took 75 to 170 ms with all its previews,
 and a pick about 5 ms.
 - A view's time grows in proportion to the combinations, and about with the square of the rows. It
   took a second when no two of the 100,000 shared a value, which makes 600,000 options.
+- Ten alternatives took about 7 ms, and all 100,000 under half a second. Locks don't slow a view.
 - `rules_out` costs two views, so call it for the value under the pointer and not for all of them.
 - `set_available` reads the whole catalog, so give it many items at once.
 
@@ -85,13 +99,24 @@ and a pick about 5 ms.
 A catalog is accepted exactly when no row, value or combination is repeated, and each combination
 has one listed value for each row. A refusal names a mistake that the catalog really has.
 
-For every catalog that's accepted, and after any clicks and changes of stock:
+For every catalog that's accepted, and after any calls:
 - **Labels.** Every value that some combination has is offered, with the label in the table. A
   compatible value leads to an available combination and costs no pick in another row, and a
   conflicting one leads to an available combination once it's repaired.
-- **Repairs.** A click on an offered value is accepted, and becomes the newest pick. A repair gives
-  up as few picks as it takes to reach an available combination, or any combination if the value is
-  available nowhere. It keeps the newer picks in a tie.
+- **Repairs.** A click on an offered value that isn't blocked is accepted, and becomes the newest
+  pick. A repair gives up as few unlocked picks as it takes to reach an available combination, or any
+  combination if the value isn't available with the locked picks. It keeps the newer picks in a tie.
+- **Locks.** A pick in a locked row is only lost by a click in that row or by clearing it. `lock`
+  and `unlock` change just that row's lock, and no other call changes a lock.
+- **Blocked values.** A value is blocked exactly when it doesn't exist with the other rows' locked
+  picks. Its preview has no changes and the current outcome. The preview and the failure name the
+  same picks, chosen as above, and unlocking just those rows unblocks it.
+- **Alternatives.** Each is available and has every locked pick. They're in the order in the table,
+  and one is only left out if the list is full of ones that come before it. Taking one succeeds,
+  resolves its item, and loses exactly the picks that it named. The list's proof assumes that std's
+  sort only compares the items that it was given.
+- **Taking.** `take_combination` fails just as the table says. Otherwise the shared picks keep their
+  order, and the other values follow in row order.
 - **Previews.** After a click, the view has the option's `outcome`, and the other rows differ by
   exactly its `changes`. `gives_up()` names exactly the picks that those rows lose.
 - **`rules_out`** names exactly the values that are compatible now and wouldn't be after the click.
@@ -99,26 +124,29 @@ For every catalog that's accepted, and after any clicks and changes of stock:
   A sold-out combination only counts as one when the picks lead to nothing that's available.
 - **The item.** An item in the outcome has the values that the rows show, and is called available
   exactly when that combination is. Rows that show a combination always resolve to its item.
-- **Clearing.** `clear` takes back just that row's pick, and `clear_all` every pick. Neither they
-  nor `pick` change the rows or the stock.
+- **Clearing.** `clear` takes back just that row's pick, and `clear_all` every pick. Neither they,
+  `pick` nor `take_combination` change the rows or the stock.
 - **Stock.** A change of stock affects just the items that it names, and leaves the picks alone.
 - **Sessions.** `picks()` lists just the picks, oldest first. Picking them on a new Picker for the
-  same catalog restores them all in the same order, even if the stock has changed.
-- **Refusals.** A call fails exactly when it's given an unknown row, value or item. It then says
-  which, and changes nothing.
+  same catalog restores them all in the same order, even if the stock has changed. Locking the rows
+  in `locks()` restores the locks, either before or after that.
+- **Refusals.** Apart from blocked clicks and `take_combination`, a call fails exactly when it's
+  given an unknown row, value or item, and then says which. A call that fails changes nothing.
 - **No crashes.** Nothing in the package panics, and no call of a Picker runs forever, given enough
   memory. A program that says `must not panic` can use it, as test/importer.sh shows.
 
-The proofs of labels, previews and `rules_out` stop at the next change. A view is a snapshot, so get
-a new one after a pick, a clear or a change of stock.
+The proofs of labels, previews, alternatives and `rules_out` stop at the next change. A view is a
+snapshot, so get a new one after any change to the picks, the locks or the stock.
 
-Each call's claims are at its top in picker.stet, and those about several calls are in laws.stet.
+Each call's claims are at its top in picker.stet, and those about several calls are in laws.stet
+and lock_laws.stet.
 
 ## What's only tested
 - The order of the lists from `rules_out` and `gives_up`, and that they have no repeats. Whole
   sessions are compared with a slow model that tries every repair, on random catalogs of up to six
-  rows and on every catalog of two rows with two values.
+  rows and on every catalog of two rows with two values, with and without locks.
 - The wording of errors, and the demo.
-- Speed, loosely: test/large.stet fails if a step on a large catalog takes over ten seconds.
+- Speed, loosely: test/large.stet fails if a step on a large catalog takes over ten seconds, or if
+  ten alternatives take longer than a view.
 
 Nothing says which mistake is reported when there are several.
