@@ -38,18 +38,31 @@ pub fn click(offers: [Listing], picks: [Pick], locks: Locks, clicked: Pick) -> C
   allowed = offers.filter(offer => matches(offer, locked))
   prove allowed.is_empty() == is_blocked(offers, picks, locks, clicked)
   if allowed.is_empty() {
-    nearest = closest(prefer_available(offers), locked)
+    nearest = best_target(offers, locked)
     prove offers.has(nearest) and is_best_target(nearest, offers, locked, [], clicked)
     return Click { label: :blocked, picks, blocked_by: missing_from(nearest, locked) }
   }
 
-  target = closest(prefer_available(allowed), others)
+  target = best_target(allowed, others)
   prove offers.has(target) and is_best_target(target, offers, others, locked, clicked)
   prove others.filter(pick => pick.is_in(target)) == kept_by(target, others)
   Click {
     label: if target.is_available { :conflict } else { :sold_out },
     picks: others.filter(pick => pick.is_in(target)) + [clicked],
   }
+}
+
+// Returns the closest offer that's available, or the closest of all if none is.
+fn best_target(offers: [Listing], picks: [Pick]) -> Listing {
+  require not offers.is_empty()
+
+  claim offers.has(result)
+  claim result.is_available or every offer in offers { not offer.is_available }
+  claim every offer in offers {
+    if offer.is_available == result.is_available { is_as_close(result, offer, picks) }
+  }
+
+  closest(prefer_available(offers), picks)
 }
 
 // The claims are written in terms of these definitions, which are never compiled.

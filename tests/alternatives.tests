@@ -5,7 +5,7 @@ fn listed(shop: Picker, limit: Size) -> List<Text> {
   shop.alternatives(limit).map(found => "{found.item} ({spelled(found.gives_up)})")
 }
 
-test "alternatives keep the locked picks, and then more picks, newer picks and the catalog's order" {
+test "alternatives have the locked picks, and rank by how many picks they keep, age and position" {
   var shop = jeans("lock=Size Size=M Fit=slim Color=blue")
   expect shop.outcome() == :sold_out("M-slim-blue")
   expect listed(shop, each(4, 10, 1 << 56)) == [
