@@ -1,8 +1,11 @@
 # Notes
 
 ## Open questions about the spec
-- **May taking a combination fill a locked row that has no pick?** We say yes, as a click in that
-  row would. There was no pick to protect, and from then on the lock protects the new one.
+- **May opening an item replace a locked pick?** Its ticket says that an item opens "at any time"
+  and replaces what was picked, but doesn't mention locks, and rule 11 protects a locked pick. We
+  keep rule 11. Only the item's combinations that have every locked pick count, even if that means
+  opening one that's sold out, and if there are none, opening fails as blocked. A shop whose links
+  should always win can call `clear_all` first, which keeps the locks.
 
 ## Rules that must always hold
 1. A value labeled compatible leads to something that I can get, and costs me none of my picks in
@@ -15,8 +18,8 @@
 6. The item that I end up with is the one that the rows show, and is called available only if it is.
 7. A click does what its preview said.
 8. A valid catalog is accepted, and the same values never name two items.
-9. Picking, clearing, locking and taking never change the catalog or the stock, and a call that
-   fails changes nothing.
+9. Picking, clearing, locking, taking and opening never change the catalog or the stock, and a call
+   that fails changes nothing.
 10. A saved session's picks and locks can all be restored, in either order, even if the stock has
     changed.
 11. My pick in a locked row changes only when I click in that row or clear it.
@@ -25,6 +28,8 @@
     blocked value names unblocks it.
 14. Every alternative is available and keeps my locked picks, no closer one is left out, and taking
     it gives me that item.
+15. Once an item has opened, the rows show it and the outcome names it, never another item.
+16. Opening the same item again straight away changes nothing.
 
 ## Other rules
 "Locked picks" are those in rows other than the clicked one.
@@ -55,3 +60,7 @@
 - Several combinations may share an item. `set_available` then changes them all.
 - A catalog with no combinations is sold out. One with no rows and one combination is resolved.
 - Taking too few or too many values fails as an unknown combination.
+- Taking a combination or opening an item fills a locked row that has no pick, as a click in that
+  row would. From then on the lock protects the new pick.
+- Opening an item chooses an available combination over one that's sold out, even if the rows
+  already show the sold-out one. So opening it again after a change of stock may change the picks.
