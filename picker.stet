@@ -42,7 +42,7 @@ NotFound is Shown {
   }
 }
 
-// A click on a value that doesn't exist with the locked picks. It names the same ones as its
+// A value or an item that doesn't exist with the locked picks. A click names the same ones as its
 // preview.
 pub data Blocked { blocked_by: List<Choice> }
 
@@ -157,6 +157,27 @@ pub fn Picker.take_combination(edit self, values: [Text]) fails TakeError {
   if not in_the_way.is_empty() { fail :blocked(in_row_order(in_the_way, @rows)) }
   proof alternatives.taking_picks_each_row(target, @picked)
   @picked = picks_for(target, @picked)
+}
+
+// Picks all of an item's values, as `take_combination` does, but even if it's sold out. Of its
+// combinations that have every locked pick, an available one comes first, and then they rank as
+// alternatives do. It's blocked if there's none.
+pub fn Picker.open_item(edit self, item: Str) fails NotFound | Blocked {
+  claim never panics
+  claim terminates
+  claim if fails { @picked == old @picked }
+  claim identical(self, Picker { ..old self, picked: @picked })
+
+  offers = @listings.filter(listing => listing.item == item)
+  if offers.is_empty() { fail :item(item) }
+  locked = @picked.filter(pick => @locked.has(pick.row))
+  allowed = offers.filter(offer => selection.matches(offer, locked))
+  if allowed.is_empty() {
+    in_the_way = missing_from(click.best_target(offers, locked), locked)
+    fail Blocked { blocked_by: in_row_order(in_the_way, @rows) }
+  }
+
+  @picked = picks_for(click.best_target(allowed, @picked), @picked)
 }
 
 // Takes back a row's pick, if it has one. The row is filled in again if it has one possibility.

@@ -54,6 +54,31 @@ fn pair(item: Str, is_available: Bool = true) -> Combination {
   Combination { item, values: item.split('-').map(word => Text(word)), is_available }
 }
 
+pub fn downloads(steps: Str) -> Picker {
+  rows = [
+    Row { name: "System", values: ["Linux", "macOS", "Windows"] },
+    Row { name: "Processor", values: ["x64", "arm64"] },
+    Row { name: "Format", values: ["zip", "installer"] },
+  ]
+
+  combinations = [
+    Combination { item: "linux.zip", values: ["Linux", "x64", "zip"] },
+    Combination { item: "mac.dmg", values: ["macOS", "x64", "installer"] },
+    Combination { item: "mac.dmg", values: ["macOS", "arm64", "installer"] },
+    Combination { item: "portable.zip", values: ["Linux", "arm64", "zip"] },
+    Combination { item: "portable.zip", values: ["Windows", "x64", "zip"] },
+    Combination { item: "portable.zip", values: ["Windows", "arm64", "zip"], is_available: false },
+    Combination { item: "win.exe", values: ["Windows", "x64", "installer"] },
+    Combination {
+      item: "win-arm.exe",
+      values: ["Windows", "arm64", "installer"],
+      is_available: false,
+    },
+  ]
+
+  play(Picker(rows, combinations), steps)
+}
+
 // Takes each step in turn, as in "lock=Size Size=S Color=Red".
 fn play(take shop: Picker, steps: Str) -> Picker {
   for word in steps.words() {
