@@ -203,6 +203,30 @@ fn take_in_both(edit real: Picker, edit model: Model, values: [Text]) {
   expect real.picks() == model.picks
 }
 
+fn open_in_both(edit real: Picker, edit model: Model, item: Str) {
+  own = Model { ..model, combinations: model.combinations.filter(other => other.item == item) }
+  locked = model.picks.filter(pick => model.locks.has(pick.row))
+  if own.combinations.is_empty() {
+    expect real.open_item(item) fails :item(item)
+  } else if not own.exists(locked) {
+    kept = own.most_kept(locked, [])
+    blocked_by = model.by_row(locked.filter(pick => not kept.has(pick)))
+    expect real.open_item(item) fails Blocked { blocked_by }
+  } else {
+    kept = locked + own.most_kept(model.picks.filter(pick => not locked.has(pick)), locked)
+    found = own.having(kept)
+    target = found.first_where(other => other.is_available) else found[0]
+    real.open_item(item)
+    expect real.outcome() == if target.is_available { :available(item) } else { :sold_out(item) }
+    model.picks.retain(pick => kept.has(pick))
+    for at, row in model.rows {
+      model.picks.push_unique(Choice { row: row.name, value: target.values[at] })
+    }
+  }
+
+  expect real.picks() == model.picks
+}
+
 fn set_lock(edit real: Picker, edit model: Model, row: Str, is_locked: Bool) {
   if is_locked {
     real.lock(row)
@@ -214,14 +238,14 @@ fn set_lock(edit real: Picker, edit model: Model, row: Str, is_locked: Bool) {
 }
 
 // Up to six rows, since it takes five for two repairs to tie with two picks each.
-fn random_model(edit rng: random.Rng) -> Model {
+fn random_model(edit rng: random.Rng, item_count: Size = 20) -> Model {
   rows = List.filled_by(rng.below(7), at => Row { name: "row {at}", values: ["a", "b", "c"] })
   var combinations = List<Combination>()
   for _ in 0..rng.below(16) {
     values = rows.map(row => row.values[rng.below(3)])
     if combinations.any(combination => combination.values == values) { continue }
     combinations.push(Combination {
-      item: "item {rng.below(20)}",
+      item: "item {rng.below(item_count)}",
       values,
       is_available: rng.below(4) > 0,
     })
@@ -296,6 +320,26 @@ fn compare_session(seed: Int, has_locks: Bool = false) {
 
   real.clear_all()
   expect real.view() == Model { ..model, picks: [] }.view()
+}
+
+test "random sessions that open items agree with the model" { compare_opening(each(0..150)) }
+
+test "generated sessions that open items agree with the model" (seed: u32) { compare_opening(seed) }
+
+// There are few items, so that most have several combinations to choose from.
+fn compare_opening(seed: Int) {
+  var rng = random.new(seed)
+  var model = random_model(edit rng, item_count: 3)
+  var real = Picker(model.rows, model.combinations)
+  for _ in 0..10 {
+    item = "item {rng.below(4)}"
+    for _ in 0..2 { open_in_both(edit real, edit model, item) }
+    expect real.view() == model.view()
+    for _ in 0..rng.below(4) { take_random_step(edit real, edit model, edit rng) }
+    if rng.choice(model.rows) is some(row) {
+      set_lock(edit real, edit model, row.name, is_locked: rng.below(3) == 0)
+    }
+  }
 }
 
 type Cell = missing | available | sold_out
