@@ -1,5 +1,5 @@
 // A download page in the terminal. Each argument is a click, as in `System=macOS Format=deb`, or
-// else `lock=ROW` or `unlock=ROW`.
+// else `lock=ROW`, `unlock=ROW` or `item=NAME`.
 
 import picker { Alternative, Change, Choice, Combination, Option, Picker, Row, View }
 
@@ -30,13 +30,14 @@ fn main() -> u8 {
   for argument in Env.args() {
     (name, rest) = argument.utf8_lossy().cut('=')
     value = rest else {
-      Log.line("write each click as ROW=VALUE, such as System=Linux, or as lock=ROW or unlock=ROW")
+      Log.line("write ROW=VALUE, such as System=Linux, or else lock=ROW, unlock=ROW or item=NAME")
       return 2
     }
 
     match name {
       "lock" => page.lock(value)
       "unlock" => page.unlock(value)
+      "item" => page.open_item(value)
       else => page.pick(name, value)
     }
   }

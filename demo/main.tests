@@ -73,3 +73,27 @@ test "a blocked click, or a lock on an unknown row, draws nothing" {
   expect run(["lock=System", "System=Windows", "Format=deb"]) == (1, "")
   expect run(["lock=Color"]) == (1, "")
 }
+
+test "an item opens in its turn among the other arguments" {
+  expect run(["System=Linux", "item=app.dmg"])
+    == run(["System=macOS", "Processor=arm64", "Format=dmg"])
+  (code, page) = run(["item=app-x64.deb", "Processor=arm64"])
+  expect code == 0
+  expect page.ends_with("Download app-arm64.deb\n")
+}
+
+test "a sold-out item opens, with alternatives" {
+  (code, page) = run(["item=app-win-arm64.zip"])
+  expect code == 0
+  expect page.lines().last_items(4) == [
+    "Sorry, app-win-arm64.zip isn't available.",
+    "  Try app-win-x64.zip, which gives up arm64",
+    "  Try app-linux-x64.zip, which gives up Windows and arm64",
+    "  Try app-linux-riscv64.zip, which gives up Windows and arm64",
+  ]
+}
+
+test "an item that's unknown or blocked draws nothing" {
+  expect run(["item=App.dmg"]) == (1, "")
+  expect run(["lock=System", "System=Linux", "item=app.dmg"]) == (1, "")
+}
