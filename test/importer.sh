@@ -31,6 +31,7 @@ pub fn browse(
   shop.lock(row)
   shop.pick(row, value)
   for alternative in shop.alternatives(limit) { shop.take_combination(alternative.values) }
+  for combination in combinations { shop.open_item(combination.item) }
   view = shop.view()
   shown = view.row(row) else return false
   option = shown.option(shown.selected.value() else value) else return false

@@ -35,6 +35,8 @@ fn run_shape(row_count: Size, value_count: Size, count: Size) {
   report("last view", edit start)
   run_alternatives(shop, count, edit start)
   run_locks(shop, rows, edit start)
+  run_opening(rows, combinations)
+  start = Clock.monotonic()
   shop.set_available(combinations.map(combination => combination.item), false)
   report("selling out", edit start)
   if shop.outcome() != :sold_out(combinations[1].item) { panic("the item didn't sell out") }
@@ -62,6 +64,26 @@ fn run_locks(take shop: Picker, rows: [Row], edit start: MonotonicTime) {
     _ = shop.view()
     report("view with {lock_count} locked", edit start)
   }
+}
+
+// Opening has the most to rank when every combination is the same item, and every row is picked.
+fn run_opening(rows: [Row], combinations: [Combination]) {
+  last = combinations[combinations.size - 1]
+  time_opening("its own item", Picker(rows, combinations), last)
+  sharing = combinations.map(combination => Combination { ..combination, item: last.item })
+  time_opening("a shared item", Picker(rows, sharing), last)
+}
+
+fn time_opening(kind: Str, take shop: Picker, wanted: Combination) {
+  shop.take_combination(wanted.values)
+  for_opening = best_time(() => {
+    shop.open_item(wanted.item) catch _ { panic("{wanted.item} didn't open") }
+  })
+
+  for_view = best_time(() => { _ = shop.view() })
+  Console.print("  opening {kind}: {for_opening.ms()} ms, and a view: {for_view.ms()} ms")
+  if for_opening > for_view { panic("opening took longer than a view") }
+  if shop.outcome() != :available(wanted.item) { panic("{wanted.item} wasn't resolved") }
 }
 
 // Takes the best of three runs, so that a pause on a busy machine can't decide a comparison.
