@@ -52,9 +52,8 @@ pub fn click(offers: [Listing], picks: [Pick], locks: Locks, clicked: Pick) -> C
   }
 }
 
-// Returns the closest offer that's available, or the closest of all if none is. Of those that tie,
-// it's the first.
-pub fn best_target(offers: [Listing], picks: [Pick]) -> Listing {
+// Returns the closest offer that's available, or the closest of all if none is.
+fn best_target(offers: [Listing], picks: [Pick]) -> Listing {
   require not offers.is_empty()
 
   claim offers.has(result)

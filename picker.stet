@@ -10,6 +10,7 @@ part laws, lock_laws
 import ./alternatives { after_taking, are_right_alternatives, best_alternatives, picks_for }
 import ./catalog { Listing, Locks, Pick, in_row_order }
 import ./click { Click, is_blocked, is_right_repair }
+import ./opening { find_best }
 import ./repair { lost_by, missing_from }
 import ./selection { has_all, is_one_per_row, is_right_outcome }
 import ./view {
@@ -168,16 +169,13 @@ pub fn Picker.open_item(edit self, item: Str) fails NotFound | Blocked {
   claim if fails { @picked == old @picked }
   claim identical(self, Picker { ..old self, picked: @picked })
 
-  offers = @listings.filter(listing => listing.item == item)
-  if offers.is_empty() { fail :item(item) }
   locked = @picked.filter(pick => @locked.has(pick.row))
-  allowed = offers.filter(offer => selection.matches(offer, locked))
-  if allowed.is_empty() {
-    in_the_way = missing_from(click.best_target(offers, locked), locked)
-    fail Blocked { blocked_by: in_row_order(in_the_way, @rows) }
+  best = find_best(@listings, item, @picked, locked) else {
+    nearest = find_best(@listings, item, locked, []) else fail :item(item)
+    fail Blocked { blocked_by: in_row_order(missing_from(@listings[nearest], locked), @rows) }
   }
 
-  @picked = picks_for(click.best_target(allowed, @picked), @picked)
+  @picked = picks_for(@listings[best], @picked)
 }
 
 // Takes back a row's pick, if it has one. The row is filled in again if it has one possibility.
