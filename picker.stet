@@ -166,6 +166,21 @@ pub fn Picker.take_combination(edit self, values: [Text]) fails TakeError {
 pub fn Picker.open_item(edit self, item: Str) fails NotFound | Blocked {
   claim never panics
   claim terminates
+  spec staying = click.in_locked_rows(old @picked, old @locked)
+  claim if opening.exists_with(@listings, item, staying) {
+    succeeds and any at, target in @listings {
+      opening.is_best(at, @listings, item, old @picked, staying)
+        and @picked == after_taking(target, old @picked)
+    }
+  } else if opening.exists_with(@listings, item, []) {
+    fails Blocked(blocked) and any at, target in @listings {
+      opening.is_best(at, @listings, item, staying, [])
+        and blocked.blocked_by == catalog.named_by_row(lost_by(target, staying), @rows, @rows.size)
+    }
+  } else {
+    fails NotFound(error) and error == :item(item)
+  }
+
   claim if fails { @picked == old @picked }
   claim identical(self, Picker { ..old self, picked: @picked })
 
@@ -175,6 +190,7 @@ pub fn Picker.open_item(edit self, item: Str) fails NotFound | Blocked {
     fail Blocked { blocked_by: in_row_order(missing_from(@listings[nearest], locked), @rows) }
   }
 
+  proof alternatives.taking_picks_each_row(@listings[best], @picked)
   @picked = picks_for(@listings[best], @picked)
 }
 
