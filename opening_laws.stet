@@ -1,0 +1,106 @@
+// More of what laws.stet says, for a person who follows a link to an item. It's only here for its
+// proofs.
+
+part of picker
+
+// Opens any item at all, and returns the view that the person sees next.
+fn follow_link(edit shop: Picker, item: Str) -> View {
+  spec locked = click.in_locked_rows(old shop.picked, old shop.locked)
+
+  // Only a locked pick can keep an item in the catalog from opening, and none is ever lost.
+  claim succeeds
+    == any listing in shop.listings { listing.item == item and has_all(listing, locked) }
+
+  claim every pick in old shop.picked {
+    if (old shop.locked).has(pick.row) { shop.picked.has(pick) }
+  }
+
+  // Every row shows the item's value as a real pick.
+  claim if succeeds {
+    any listing in shop.listings {
+      listing.item == item
+        and result.rows.size == listing.values.size
+        and every row, value in listing.values { result.rows[row].selected == :picked(value) }
+    }
+  }
+
+  // The outcome names it, and only calls it sold out if it can't be had with the locked picks.
+  claim if succeeds {
+    is_in_stock = any listing in shop.listings {
+      listing.item == item and has_all(listing, locked) and listing.is_available
+    }
+
+    result.outcome == if is_in_stock { :available(item) } else { :sold_out(item) }
+  }
+
+  spec picks = shop.picked
+  spec at = find_best(shop.listings, item, picks, locked) else 0
+  shop.open_item(item)
+  spec target = shop.listings[at]
+  prove shop.picked == after_taking(target, picks)
+  proof alternatives.taking_picks_each_row(target, picks)
+  shown = shop.view()
+  proof selection.picks_are_shown(selection_in(shown), shop.listings, shop.picked)
+  prove every row, value in target.values { shown.rows[row].selected == :picked(value) }
+  proof what_is_shown_is_the_item(shop, shown, target)
+  shown
+}
+
+// Opens an item twice, and returns the Picker as it was in between.
+fn follow_link_twice(edit shop: Picker, item: Str) -> Picker {
+  // The second call is never refused, and changes nothing.
+  claim succeeds
+    == opening.exists_with(shop.listings, item, click.in_locked_rows(old shop.picked, shop.locked))
+  claim if succeeds { identical(shop, result) }
+
+  spec picks = shop.picked
+  spec locked = click.in_locked_rows(picks, shop.locked)
+  spec at = find_best(shop.listings, item, picks, locked) else 0
+  shop.open_item(item)
+  spec target = shop.listings[at]
+  prove shop.picked == after_taking(target, picks)
+  proof alternatives.taking_picks_each_row(target, picks)
+  between = copy shop
+  spec locked_now = click.in_locked_rows(between.picked, shop.locked)
+  prove opening.is_candidate(target, item, locked_now)
+  prove every pick in locked { locked_now.has(pick) }
+  spec again = find_best(shop.listings, item, between.picked, locked_now) else 0
+  shop.open_item(item)
+  spec second = shop.listings[again]
+  prove shop.picked == after_taking(second, between.picked)
+  prove opening.is_candidate(second, item, locked)
+  prove repair.is_as_close(second, target, between.picked)
+  prove has_all(second, between.picked)
+  prove second.values == target.values
+  prove click.kept_by(second, between.picked) == between.picked
+  prove alternatives.as_picks(second).filter(pick => not between.picked.has(pick)).size == 0
+  between
+}
+
+// Opens an item that may be blocked.
+fn follow_blocked_link(edit shop: Picker, item: Str) {
+  // The item exists with all of the locked picks that the refusal doesn't name, so unlocking just
+  // those that it names is enough.
+  claim if fails Blocked(refusal) {
+    any listing in shop.listings {
+      listing.item == item and every pick in shop.picked {
+        if shop.locked.has(pick.row) and not pick.is_in(listing) {
+          refusal.blocked_by.has(Choice { row: shop.rows[pick.row].name, value: pick.value })
+        }
+      }
+    }
+  }
+
+  spec locked = click.in_locked_rows(shop.picked, shop.locked)
+  prove every pick in shop.picked { pick.row < shop.rows.size }
+  prove every target in shop.listings {
+    every pick in lost_by(target, locked) {
+      catalog.named_by_row(lost_by(target, locked), shop.rows, shop.rows.size)
+        .has(Choice { row: shop.rows[pick.row].name, value: pick.value })
+    }
+  } by {
+    catalog.just_the_picks_are_named(lost_by(target, locked), shop.rows)
+  }
+
+  shop.open_item(item)
+}
