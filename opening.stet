@@ -80,10 +80,6 @@ proof fn beats_the_rest(next: Listing, best: Listing, listings: [Listing], wante
       is_as_good(next, rival, wanted) and not is_as_good(rival, next, wanted)
     }
   } by {
-    if is_as_close(next, best, wanted) and is_as_close(best, rival, wanted) {
-      repair.closeness_is_transitive(next, best, rival, wanted)
-    }
-
     if is_as_close(best, rival, wanted) and is_as_close(rival, next, wanted) {
       repair.closeness_is_transitive(best, rival, next, wanted)
     }

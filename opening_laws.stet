@@ -41,7 +41,6 @@ fn follow_link(edit shop: Picker, item: Str) -> View {
   proof alternatives.taking_picks_each_row(target, picks)
   shown = shop.view()
   proof selection.picks_are_shown(selection_in(shown), shop.listings, shop.picked)
-  prove every row, value in target.values { shown.rows[row].selected == :picked(value) }
   proof what_is_shown_is_the_item(shop, shown, target)
   shown
 }
@@ -67,7 +66,6 @@ fn follow_link_twice(edit shop: Picker, item: Str) -> Picker {
   spec again = find_best(shop.listings, item, between.picked, locked_now) else 0
   shop.open_item(item)
   spec second = shop.listings[again]
-  prove shop.picked == after_taking(second, between.picked)
   prove opening.is_candidate(second, item, locked)
   prove repair.is_as_close(second, target, between.picked)
   prove has_all(second, between.picked)
@@ -92,7 +90,6 @@ fn follow_blocked_link(edit shop: Picker, item: Str) {
   }
 
   spec locked = click.in_locked_rows(shop.picked, shop.locked)
-  prove every pick in shop.picked { pick.row < shop.rows.size }
   prove every target in shop.listings {
     every pick in lost_by(target, locked) {
       catalog.named_by_row(lost_by(target, locked), shop.rows, shop.rows.size)
