@@ -3,6 +3,7 @@ Runs several rows of choices, such as a shirt's size and color, over a sparse li
 combinations that really exist. It labels each value, previews each click, repairs a conflicting
 selection with the fewest changes, fills in rows that have one possibility, and resolves the item.
 A row can be locked so that repairs keep its pick, and it can list what's in stock instead.
+A link can open it on an item.
 It draws nothing and uses no ports.
 
 Add it with `stet add DIR local/picker`, where DIR is this folder.
@@ -42,7 +43,8 @@ Buy green-l
 
 demo/main.stet is a whole download page in the terminal. Build it with
 `stet build demo/main.stet -o tmp/demo`, and try `tmp/demo System=Windows Format=zip`, or
-`tmp/demo lock=System System=Windows Processor=arm64` for blocked values and an alternative.
+`tmp/demo lock=System System=Windows Processor=arm64` for blocked values and an alternative, or
+`tmp/demo item=app.dmg` to open an item.
 
 ## Calls
 | Call | What it does |
@@ -56,6 +58,7 @@ demo/main.stet is a whole download page in the terminal. Build it with
 | `rules_out(row, value)` | Returns the values that are compatible now, and wouldn't be after that click. |
 | `alternatives(limit)` | Returns up to `limit` available combinations that have every locked pick, each with its `item`, its `values` and the picks that it `gives_up`. Those that give up fewer come first, then those that keep newer picks, and then the catalog's order decides. |
 | `take_combination(values)` | Picks a whole combination. Shared picks keep their age, and its other values become the newest. Fails with a `TakeError`: `:unknown`, else `:sold_out(item)`, else `:blocked(picks)` with the locked picks that it lacks. |
+| `open_item(item)` | Picks all of an item's values as `take_combination` does, but even if it's sold out. Of its combinations that have every locked pick, an available one comes first, and then they rank as alternatives do. Fails with `Blocked` if none has every locked pick. |
 | `set_available(items, is_available)` | Updates the stock. It never changes the picks. |
 | `picks()` | Returns the picks, oldest first. Pick them in order to restore a session. |
 | `locks()` | Returns the locked rows' names. Lock them before or after the picks to restore a session. |
@@ -78,13 +81,16 @@ and the `outcome`. `gives_up()` lists just the picks that would go.
 A blocked option and its `Blocked` failure both have `blocked_by`, in row order. That's the fewest
 locked picks that would have to go for the value to be available, or to exist if it's available
 nowhere. It supposes that the other locked picks stay, so "Not made in M" may mean "in M and slim".
+An item that's blocked names its picks by the same rule.
 
 Automatic choices never cause a conflict, and no lock protects one. NOTES.md has the finer points.
-Two matter to any screen:
+Three matter to any screen:
 - **Sell the item in the view that you drew.** A change of stock can move an automatic choice, so a
   later `outcome()`, or a restored session, may name another item.
 - **Offer `alternatives` when the picks are sold out.** Every value may then be labeled sold out or
   blocked, though something that differs in two rows is available. If there are none, offer to unlock.
+- **Opening an item keeps locked picks.** So it may be blocked, or open as sold out though the item
+  is in stock with other values. If a link should always win, call `clear_all` first.
 
 ## Speed
 With 100,000 combinations in six rows of ten values, a view took 75 to 170 ms with all its previews,
@@ -92,6 +98,8 @@ and a pick about 5 ms.
 - A view's time grows in proportion to the combinations, and about with the square of the rows. It
   took a second when no two of the 100,000 shared a value, which makes 600,000 options.
 - Ten alternatives took about 7 ms, and all 100,000 under half a second. Locks don't slow a view.
+- Opening an item took a few ms. At worst, with all 100,000 sharing one item in just two rows, it
+  took about two thirds of a view.
 - `rules_out` costs two views, so call it for the value under the pointer and not for all of them.
 - `set_available` reads the whole catalog, so give it many items at once.
 
@@ -117,6 +125,11 @@ For every catalog that's accepted, and after any calls:
   sort only compares the items that it was given.
 - **Taking.** `take_combination` fails just as the table says. Otherwise the shared picks keep their
   order, and the other values follow in row order.
+- **Opening.** An item opens exactly when one of its combinations has every locked pick. The one
+  that the table says is chosen, with the picks in the same order as for taking it. Every row then
+  shows its value as a real pick, and the outcome names the item, as sold out only if it isn't
+  available with the locked picks. Opening it again straight away succeeds and changes nothing. A
+  blocked item names picks chosen as above, and exists with all the other locked picks.
 - **Previews.** After a click, the view has the option's `outcome`, and the other rows differ by
   exactly its `changes`. `gives_up()` names exactly the picks that those rows lose.
 - **`rules_out`** names exactly the values that are compatible now and wouldn't be after the click.
@@ -125,12 +138,12 @@ For every catalog that's accepted, and after any calls:
 - **The item.** An item in the outcome has the values that the rows show, and is called available
   exactly when that combination is. Rows that show a combination always resolve to its item.
 - **Clearing.** `clear` takes back just that row's pick, and `clear_all` every pick. Neither they,
-  `pick` nor `take_combination` change the rows or the stock.
+  `pick`, `take_combination` nor `open_item` change the rows or the stock.
 - **Stock.** A change of stock affects just the items that it names, and leaves the picks alone.
 - **Sessions.** `picks()` lists just the picks, oldest first. Picking them on a new Picker for the
   same catalog restores them all in the same order, even if the stock has changed. Locking the rows
   in `locks()` restores the locks, either before or after that.
-- **Refusals.** Apart from blocked clicks and `take_combination`, a call fails exactly when it's
+- **Refusals.** Apart from what's blocked and `take_combination`, a call fails exactly when it's
   given an unknown row, value or item, and then says which. A call that fails changes nothing.
 - **No crashes.** Nothing in the package panics, and no call of a Picker runs forever, given enough
   memory. A program that says `must not panic` can use it, as test/importer.sh shows.
@@ -138,8 +151,8 @@ For every catalog that's accepted, and after any calls:
 The proofs of labels, previews, alternatives and `rules_out` stop at the next change. A view is a
 snapshot, so get a new one after any change to the picks, the locks or the stock.
 
-Each call's claims are at its top in picker.stet, and those about several calls are in laws.stet
-and lock_laws.stet.
+Each call's claims are at its top in picker.stet, and those about several calls are in laws.stet,
+lock_laws.stet and opening_laws.stet.
 
 ## What's only tested
 - The order of the lists from `rules_out` and `gives_up`, and that they have no repeats. Whole
@@ -147,6 +160,6 @@ and lock_laws.stet.
   rows and on every catalog of two rows with two values, with and without locks.
 - The wording of errors, and the demo.
 - Speed, loosely: test/large.stet fails if a step on a large catalog takes over ten seconds, or if
-  ten alternatives take longer than a view.
+  ten alternatives or opening an item take longer than a view.
 
 Nothing says which mistake is reported when there are several.
