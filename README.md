@@ -112,24 +112,27 @@ For every catalog that's accepted, and after any calls:
   compatible value leads to an available combination and costs no pick in another row, and a
   conflicting one leads to an available combination once it's repaired.
 - **Repairs.** A click on an offered value that isn't blocked is accepted, and becomes the newest
-  pick. A repair gives up as few unlocked picks as it takes to reach an available combination, or any
-  combination if the value isn't available with the locked picks. It keeps the newer picks in a tie.
+  pick. If the value exists with the other rows' picks, they all stay, even if it's sold out with
+  them. Otherwise it costs as few unlocked picks as it takes to reach an available combination, or
+  any combination if the value isn't available with the locked picks. Newer picks stay in a tie.
 - **Locks.** A pick in a locked row is only lost by a click in that row or by clearing it. `lock`
-  and `unlock` change just that row's lock, and no other call changes a lock.
+  and `unlock` change just that row's lock, and no other call changes a lock. An automatic choice
+  isn't a pick, so it can change even in a locked row.
 - **Blocked values.** A value is blocked exactly when it doesn't exist with the other rows' locked
   picks. Its preview has no changes and the current outcome. The preview and the failure name the
-  same picks, chosen as above, and unlocking just those rows unblocks it.
+  same picks in `blocked_by`, as described under Calls, and unlocking just those rows unblocks it.
 - **Alternatives.** Each is available and has every locked pick. They're in the order in the table,
   and one is only left out if the list is full of ones that come before it. Taking one succeeds,
   resolves its item, and loses exactly the picks that it named. The list's proof assumes that std's
   sort only compares the items that it was given.
 - **Taking.** `take_combination` fails just as the table says. Otherwise the shared picks keep their
   order, and the other values follow in row order.
-- **Opening.** An item opens exactly when one of its combinations has every locked pick. The one
-  that the table says is chosen, with the picks in the same order as for taking it. Every row then
-  shows its value as a real pick, and the outcome names the item, as sold out only if it isn't
-  available with the locked picks. Opening it again straight away succeeds and changes nothing. A
-  blocked item names picks chosen as above, and exists with all the other locked picks.
+- **Opening.** An item opens exactly when one of its combinations has every locked pick. Every row
+  then shows its value as a real pick, and the outcome names it. It's called sold out only if it
+  isn't available with the locked picks. The choice among its combinations and the order of the
+  picks are as in the table. Opening it again straight away succeeds and changes nothing.
+- **Blocked items.** The failure names the locked picks in the way, as it does for a value, and
+  unlocking just those rows lets the item open.
 - **Previews.** After a click, the view has the option's `outcome`, and the other rows differ by
   exactly its `changes`. `gives_up()` names exactly the picks that those rows lose.
 - **`rules_out`** names exactly the values that are compatible now and wouldn't be after the click.
@@ -139,12 +142,14 @@ For every catalog that's accepted, and after any calls:
   exactly when that combination is. Rows that show a combination always resolve to its item.
 - **Clearing.** `clear` takes back just that row's pick, and `clear_all` every pick. Neither they,
   `pick`, `take_combination` nor `open_item` change the rows or the stock.
-- **Stock.** A change of stock affects just the items that it names, and leaves the picks alone.
+- **Stock.** `set_available` gives the new stock to every combination of the items that it names,
+  and to no others. It leaves the picks alone, but may change automatic choices, and so the item.
 - **Sessions.** `picks()` lists just the picks, oldest first. Picking them on a new Picker for the
   same catalog restores them all in the same order, even if the stock has changed. Locking the rows
   in `locks()` restores the locks, either before or after that.
-- **Refusals.** Apart from what's blocked and `take_combination`, a call fails exactly when it's
-  given an unknown row, value or item, and then says which. A call that fails changes nothing.
+- **Refusals.** A call that fails changes nothing. `take_combination` has its own errors. Any other
+  call fails exactly when it's given an unknown row, value or item, which it names, or when it tries
+  to pick or open something that's blocked.
 - **No crashes.** Nothing in the package panics, and no call of a Picker runs forever, given enough
   memory. A program that says `must not panic` can use it, as test/importer.sh shows.
 
