@@ -33,3 +33,40 @@ downloads in the ticket "Open on an item from a link".
 4. **A change of stock can change the size in a locked row.** With blue-s sold out and blue-m
    available, lock Size and pick Blue, which fills in M. Restock blue-s and sell out blue-m: the
    outcome is now blue-s, available, and the call doesn't say that it moved.
+
+## 2027-01-08, second review, at d786cb7: no bug found
+**Tried,** from a separate program, and only what the review above didn't:
+- Ten alternatives and opening against a view, in 14 catalogs of 100,000 combinations or more, with
+  1 to 30 rows and none, some or all of them picked or locked. Some were sorted with the closest
+  combinations last. Both always beat the view. Ten alternatives took up to 0.3 s with 17 rows in
+  that order, against 0.7 s for the view.
+- Catalogs of 40 to 300 rows and up to 2,000 combinations, with locks. No view took over 0.3 s.
+- 780 lists of alternatives from 5,000 combinations with many ties, against a plain sort, since
+  their proof trusts std's sort. The limits ran from 1 to past the end. None differed.
+- 400 sessions on copies of one Picker, with changes of stock, on several threads and then on one.
+  The answers were the same, and the original didn't change.
+- 50 sessions built natively, as JavaScript and as WebAssembly. They printed the same bytes. In the
+  last two, a view of six rows of ten values and 100,000 combinations took 0.7 to 1.3 s.
+- Saving a session and a view as JSON, `stet release`, and the demo with malformed arguments.
+
+**For the owner to decide.** None breaks a rule, but each could hurt a user. The jeans are those of
+the ticket "Keep my size" (5e2c133), and the numbers go on from above.
+
+5. **Restoring a session after its combination is discontinued can change a locked size, with no
+   error.** Save the picks M, Blue with Size locked, and restore them on a catalog of just blue-s
+   and red-m. With the picks first, every call succeeds, M is lost and blue-s is resolved. With the
+   locks first, Blue fails as blocked and red-m is resolved. Restoring is only promised for the same
+   catalog, but saved carts outlive catalogs. Should README.md say to lock first, and to compare
+   `picks()` with what was saved?
+6. **One unknown item stops a whole change of stock.** Sell out M-slim-red and a retired item in one
+   call: it fails and names the retired one, and M-slim-red stays on sale. README.md advises large
+   batches, so a caller has to filter its feed first.
+7. **"Not made in M" can be untrue.** Pick M, slim, red and lock Size and Fit. Green is blocked by M
+   alone, though M-loose-green is in stock. The ticket asks for this answer, and README.md warns of
+   it, but a screen that uses the ticket's wording would turn that buyer away.
+8. **A click can cost a pick that its preview didn't name.** Pick M, slim, red: green's preview
+   gives up M. Sell out S-slim-green and click green on the old screen: slim goes instead, and
+   M-loose-green is resolved. NOTES.md says to redraw, but a server can't always do so in time.
+9. **Each copy of a Picker costs about 8 bytes for every combination,** though its comment says that
+   copies share them. With 100,000 combinations, 1,000 copies took 740 MB and 1.4 s. A server should
+   keep each visitor's `picks()` and `locks()`, and not a Picker. README.md doesn't say so.
