@@ -5,7 +5,7 @@ pub module
 
 must not panic
 
-part laws, lock_laws, opening_laws
+part laws, lock_laws, opening_laws, restoring_laws
 
 import ./alternatives { after_taking, are_right_alternatives, best_alternatives, picks_for }
 import ./catalog { Listing, Locks, Pick, in_row_order }
