@@ -20,8 +20,8 @@
 8. A valid catalog is accepted, and the same values never name two items.
 9. Picking, clearing, locking, taking and opening never change the catalog or the stock, and a call
    that fails changes nothing.
-10. A saved session's picks and locks can all be restored, in either order, even if the stock has
-    changed.
+10. On the same catalog, a saved session's picks and locks can all be restored, in either order,
+    even if the stock has changed.
 11. My pick in a locked row changes only when I click in that row or clear it.
 12. Only locking and unlocking change a lock, and they change no pick or its age.
 13. A value that exists with my locked picks is never blocked. Unlocking just the rows that a
@@ -30,6 +30,8 @@
     it gives me that item.
 15. Once an item has opened, the rows show it and the outcome names it, never another item.
 16. Opening the same item again straight away changes nothing.
+17. A session that's restored in one call has exactly the picks and locks that I saved, or else I'm
+    told that it can't be restored.
 
 ## Other rules
 "Locked picks" are those in rows other than the clicked one.
@@ -64,3 +66,5 @@
   row would. From then on the lock protects the new pick.
 - Opening an item chooses an available combination over one that's sold out, even if the rows
   already show the sold-out one. So opening it again after a change of stock may change the picks.
+- If a saved session has several unknown names, the oldest such pick is named, or else the first
+  such lock.

@@ -60,8 +60,9 @@ demo/main.stet is a whole download page in the terminal. Build it with
 | `take_combination(values)` | Picks a whole combination. Shared picks keep their age, and its other values become the newest. Fails with a `TakeError`: `:unknown`, else `:sold_out(item)`, else `:blocked(picks)` with the locked picks that it lacks. |
 | `open_item(item)` | Picks all of an item's values as `take_combination` does, but even if it's sold out. Of its combinations that have every locked pick, an available one comes first, and then they rank as alternatives do. Fails with `Blocked` if none has every locked pick. |
 | `set_available(items, is_available)` | Updates the stock. It never changes the picks. |
-| `picks()` | Returns the picks, oldest first. Pick them in order to restore a session. |
-| `locks()` | Returns the locked rows' names. Lock them before or after the picks to restore a session. |
+| `picks()` | Returns the picks, oldest first. |
+| `locks()` | Returns the locked rows' names. |
+| `restored(picks, locks)` | Returns a copy with this Picker's catalog and stock, and just those picks, in their order, and those locks. The picks may be sold out. Fails with `NotFound` for an unknown name, and otherwise with `ConflictingPicks` if they don't exist together or name a row twice. |
 
 A call that fails changes nothing. Apart from `take_combination`, one that names an unknown row,
 value or item fails with `NotFound`. A value that's in no combination counts as unknown, even if its
@@ -92,6 +93,19 @@ Three matter to any screen:
 - **Opening an item keeps locked picks.** So it may be blocked, or open as sold out though the item
   is in stock with other values. If a link should always win, call `clear_all` first.
 
+## Saving a session
+Save `picks()` and `locks()`, and give them to `restored`. You get exactly that session, or a failure.
+
+```stet fragment
+cart = shirts.restored(saved_picks, saved_locks) catch error {
+  Console.print("Your cart can't be restored: {error}")
+  return
+}
+```
+
+Don't restore by picking the values one by one. Each is then a click, so if the catalog has changed,
+a later one can cost an earlier pick with no error.
+
 ## Speed
 With 100,000 combinations in six rows of ten values, a view took 75 to 170 ms with all its previews,
 and a pick about 5 ms.
@@ -100,6 +114,7 @@ and a pick about 5 ms.
 - Ten alternatives took about 7 ms, and all 100,000 under half a second. Locks don't slow a view.
 - Opening an item took a few ms. At worst, with all 100,000 sharing one item in just two rows, it
   took about two thirds of a view.
+- `restored` reads the catalog at most once for each pick, and once more.
 - `rules_out` costs two views, so call it for the value under the pointer and not for all of them.
 - `set_available` reads the whole catalog, so give it many items at once.
 
@@ -144,12 +159,15 @@ For every catalog that's accepted, and after any calls:
   `pick`, `take_combination` nor `open_item` change the rows or the stock.
 - **Stock.** `set_available` gives the new stock to every combination of the items that it names,
   and to no others. It leaves the picks alone, but may change automatic choices, and so the item.
-- **Sessions.** `picks()` lists just the picks, oldest first. Picking them on a new Picker for the
-  same catalog restores them all in the same order, even if the stock has changed. Locking the rows
-  in `locks()` restores the locks, either before or after that.
-- **Refusals.** A call that fails changes nothing. `take_combination` has its own errors. Any other
-  call fails exactly when it's given an unknown row, value or item, which it names, or when it tries
-  to pick or open something that's blocked.
+- **Sessions.** `picks()` lists just the picks, oldest first. Whatever it's given, `restored` either
+  returns a copy with exactly those picks and locks and the same catalog and stock, or fails as the
+  table says. With the same rows, a saved session is refused only if it has picks and no combination
+  has them all any more.
+- **Picking one by one.** On a new Picker for the same catalog, picking a session's values in order
+  keeps them all, even if the stock has changed. Its rows can be locked before or after that.
+- **Refusals.** A call that fails changes nothing. `take_combination` and `restored` fail as above.
+  Any other call fails exactly when it's given an unknown row, value or item, which it names, or
+  when it tries to pick or open something that's blocked.
 - **No crashes.** Nothing in the package panics, and no call of a Picker runs forever, given enough
   memory. A program that says `must not panic` can use it, as test/importer.sh shows.
 
@@ -157,7 +175,7 @@ The proofs of labels, previews, alternatives and `rules_out` stop at the next ch
 snapshot, so get a new one after any change to the picks, the locks or the stock.
 
 Each call's claims are at its top in picker.stet, and those about several calls are in laws.stet,
-lock_laws.stet and opening_laws.stet.
+lock_laws.stet, opening_laws.stet and restoring_laws.stet.
 
 ## What's only tested
 - The order of the lists from `rules_out` and `gives_up`, and that they have no repeats. Whole

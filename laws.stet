@@ -99,8 +99,8 @@ fn click_previewed(edit shop: Picker, before: View, row: Size, option: Option) -
   after
 }
 
-// Restores a saved session, as README.md says to. The stock may have changed since it was saved,
-// and any rows may be locked already.
+// Picks a saved session's values one by one, on a catalog that has lost nothing. The stock may have
+// changed since it was saved, and any rows may be locked already.
 fn restore(edit shop: Picker, saved: Picker) {
   proved require shop.picked.is_empty() and shop.rows == saved.rows
   proved require every before in saved.listings {

@@ -12,7 +12,7 @@ import ./catalog { Listing, Locks, Pick, in_row_order }
 import ./click { Click, is_blocked, is_right_repair }
 import ./opening { find_best }
 import ./repair { lost_by, missing_from }
-import ./selection { has_all, is_one_per_row, is_right_outcome }
+import ./selection { has_all, is_one_per_row, is_right_outcome, matches }
 import ./view {
   describes, is_right_view, is_ruled_out, names_the_blockers, ruled_out, selection_in, view_of,
 }
@@ -62,6 +62,13 @@ TakeError is Shown {
       :blocked(choices) => blocked_message(choices)
     }
   }
+}
+
+// Saved picks that no combination has together, or that name a row twice.
+pub data ConflictingPicks {}
+
+ConflictingPicks is Shown {
+  fn text(self) -> Text { "the saved picks don't exist together" }
 }
 
 fn blocked_message(choices: [Choice]) -> Text {
@@ -284,20 +291,16 @@ pub fn Picker.set_available(edit self, items: [Text], is_available: Bool) fails 
   }
 }
 
-// Returns what the person picked, oldest first, without the automatic choices. Picking these in
-// order on a new Picker restores them, and the automatic choices then follow that Picker's stock.
+// Returns what the person picked, oldest first, without the automatic choices.
 pub fn Picker.picks(self) -> List<Choice> {
   claim never panics
   claim terminates
-  claim result.size == @picked.size and every age, pick in @picked {
-    @find_row(result[age].row) == pick.row and result[age].value == pick.value
-  }
+  claim @are_named(@picked, result)
 
   @picked.map(pick => Choice { row: @rows[pick.row].name, value: pick.value })
 }
 
-// Returns the names of the locked rows, in the rows' order. Locking these on a new Picker restores
-// them, either before or after its picks.
+// Returns the names of the locked rows, in the rows' order.
 pub fn Picker.locks(self) -> List<Text> {
   claim never panics
   claim terminates
@@ -311,6 +314,37 @@ pub fn Picker.locks(self) -> List<Text> {
   }
 
   names
+}
+
+// Returns a copy that has just these picks and locks, as `picks` and `locks` listed them. Nothing
+// is repaired, so it fails unless the picks exist together, though they may be sold out.
+pub fn Picker.restored(self, picks: [Choice], locks: [Text]) -> Picker
+    fails NotFound | ConflictingPicks {
+  claim never panics
+  claim terminates
+  claim if any choice in picks { not @knows(choice) } {
+    fails NotFound(error) and any choice in picks {
+      not @knows(choice) and @is_right_refusal(error, choice.row, choice.value)
+    }
+  } else if any name in locks { @find_row(name) is none } {
+    fails NotFound(error) and error is :row(name) and locks.has(name) and @find_row(name) is none
+  } else if @exist_together(picks) {
+    succeeds
+      and @are_named(result.picked, picks)
+      and identical(result, Picker { ..self, picked: result.picked, locked: result.locked })
+      and every at, row in @rows { result.locked.has(at) == locks.has(row.name) }
+  } else {
+    fails ConflictingPicks(_)
+  }
+
+  picked = picks.map(choice => @find_pick(choice))
+  locked = Set.of(locks.map(name => @find_row(name) else fail NotFound.row(name)))
+  if Set.of(picked.map(pick => pick.row)).size < picked.size { fail ConflictingPicks {} }
+  if not picked.is_empty() and not @listings.any(listing => matches(listing, picked)) {
+    fail ConflictingPicks {}
+  }
+
+  Picker { ..self, picked, locked }
 }
 
 // Returns each row with what's chosen in it, and a label and a preview for each of its values.
@@ -383,6 +417,19 @@ fn Picker.click_on(self, row: Str, value: Str) -> Click fails NotFound {
   answer
 }
 
+fn Picker.find_pick(self, choice: Choice) -> Pick fails NotFound {
+  claim succeeds == @knows(choice)
+  claim if succeeds {
+    @find_row(choice.row) == result.row and result.value == choice.value
+  }
+
+  claim if fails error { @is_right_refusal(error, choice.row, choice.value) }
+
+  pick = Pick { row: @find_row(choice.row) else fail :row(choice.row), value: choice.value }
+  if not @listings.any(listing => pick.is_in(listing)) { fail :value(choice) }
+  pick
+}
+
 fn Picker.find_row(self, name: Str) -> Size? {
   claim every at, row in @rows { (result == at) == (row.name == name) }
   claim if result is some(at) { at < @rows.size }
@@ -392,6 +439,27 @@ fn Picker.find_row(self, name: Str) -> Size? {
 
 spec fn Picker.has_value(self, row: Size, value: Str) -> Bool {
   any listing in @listings { listing.values[row] == value }
+}
+
+spec fn Picker.knows(self, choice: Choice) -> Bool {
+  @find_row(choice.row) is some(at) and @has_value(at, choice.value)
+}
+
+// No row is named twice, and one combination has all of the choices, if there are any.
+spec fn Picker.exist_together(self, choices: [Choice]) -> Bool {
+  choices.size == 0
+    or (choices.all_distinct(choice => choice.row) and any listing in @listings {
+      every choice in choices {
+        @find_row(choice.row) is some(at) and listing.values[at] == choice.value
+      }
+    })
+}
+
+// The choices are these picks by name, in the same order.
+spec fn Picker.are_named(self, picks: [Pick], choices: [Choice]) -> Bool {
+  choices.size == picks.size and every age, pick in picks {
+    @find_row(choices[age].row) == pick.row and choices[age].value == pick.value
+  }
 }
 
 // The names of the locked rows among the first `count`.

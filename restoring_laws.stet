@@ -3,7 +3,7 @@
 
 part of picker
 
-// Restores any picks and locks at all, as README.md says to. They may be from another catalog.
+// Restores any picks and locks at all. They may be from another catalog.
 fn return_to_cart(shop: Picker, picks: [Choice], locks: [Text]) -> Picker {
   // Unless the person is told otherwise, they have just what they saved.
   claim if succeeds { result.picks() == picks }
@@ -11,8 +11,31 @@ fn return_to_cart(shop: Picker, picks: [Choice], locks: [Text]) -> Picker {
     every name: Text { result.locks().has(name) == locks.has(name) }
   }
 
-  var cart = Picker { ..shop, picked: [], locked: Set() }
-  for choice in picks { cart.pick(choice.row, choice.value) }
-  for row in locks { cart.lock(row) }
-  cart
+  shop.restored(picks, locks)
+}
+
+// Saves a session, and restores it on a Picker that need only have the same rows.
+fn save_and_return(shop: Picker, saved: Picker) -> Picker {
+  proved require shop.rows == saved.rows
+
+  // A cart is only refused if what it had picked is gone, and not because that's sold out.
+  claim succeeds
+    == (saved.picked.is_empty() or any listing in shop.listings { has_all(listing, saved.picked) })
+
+  picks = saved.picks()
+  locks = saved.locks()
+  proof selection.rows_differ(saved.picked)
+  prove shop.are_named(saved.picked, picks)
+  prove picks.all_distinct(choice => choice.row)
+  prove every name in locks {
+    any row in shop.rows { row.name == name }
+  }
+
+  prove every listing in shop.listings {
+    if has_all(listing, saved.picked) {
+      shop.exist_together(picks) and every choice in picks { shop.knows(choice) }
+    }
+  }
+
+  shop.restored(picks, locks)
 }

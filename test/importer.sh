@@ -32,6 +32,7 @@ pub fn browse(
   shop.pick(row, value)
   for alternative in shop.alternatives(limit) { shop.take_combination(alternative.values) }
   for combination in combinations { shop.open_item(combination.item) }
+  shop = shop.restored(shop.picks(), shop.locks())
   view = shop.view()
   shown = view.row(row) else return false
   option = shown.option(shown.selected.value() else value) else return false

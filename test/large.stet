@@ -1,6 +1,6 @@
 // Runs catalogs far larger than a shop's, in three shapes, and checks how long each step takes.
 
-import picker { Combination, Picker, Row }
+import picker { Choice, Combination, Picker, Row }
 import random
 
 // A step takes under half a second, and about a minute if it reads the catalog once for each value.
@@ -35,6 +35,7 @@ fn run_shape(row_count: Size, value_count: Size, count: Size) {
   report("last view", edit start)
   run_alternatives(shop, count, edit start)
   run_locks(shop, rows, edit start)
+  run_restoring(shop, rows, combinations[count - 1], edit start)
   run_opening(rows, combinations)
   start = Clock.monotonic()
   shop.set_available(combinations.map(combination => combination.item), false)
@@ -64,6 +65,13 @@ fn run_locks(take shop: Picker, rows: [Row], edit start: MonotonicTime) {
     _ = shop.view()
     report("view with {lock_count} locked", edit start)
   }
+}
+
+fn run_restoring(shop: Picker, rows: [Row], wanted: Combination, edit start: MonotonicTime) {
+  picks = List.filled_by(rows.size, at => Choice { row: rows[at].name, value: wanted.values[at] })
+  cart = shop.restored(picks, rows.map(row => row.name))
+  report("restoring", edit start)
+  if cart.outcome() != :available(wanted.item) { panic("{wanted.item} wasn't restored") }
 }
 
 // Opening has the most to rank when every combination is the same item, and every row is picked.

@@ -2,8 +2,8 @@
 // combinations, the model tries every set of picks that could be given up.
 
 import picker {
-  Alternative, Blocked, Change, Choice, Combination, Label, Option, Outcome, Picker, Row, RowView,
-  Selected, View,
+  Alternative, Blocked, Change, Choice, Combination, ConflictingPicks, Label, Option, Outcome,
+  Picker, Row, RowView, Selected, View,
 }
 import random
 
@@ -227,6 +227,28 @@ fn open_in_both(edit real: Picker, edit model: Model, item: Str) {
   expect real.picks() == model.picks
 }
 
+fn restore_in_both(edit real: Picker, edit model: Model, picks: [Choice], locks: [Text]) {
+  names = model.rows.map(row => row.name)
+  if picks.first_where(pick => not model.exists([pick])) is some(pick) {
+    if names.has(pick.row) {
+      expect real.restored(picks, locks) fails :value(pick)
+    } else {
+      expect real.restored(picks, locks) fails :row(pick.row)
+    }
+  } else if locks.first_where(name => not names.has(name)) is some(name) {
+    expect real.restored(picks, locks) fails :row(name)
+  } else if names.any(name => picks.count(pick => pick.row == name) > 1)
+      or (not picks.is_empty() and not model.exists(picks)) {
+    expect real.restored(picks, locks) fails ConflictingPicks {}
+  } else {
+    real = real.restored(picks, locks)
+    model = Model { ..model, picks, locks }
+  }
+
+  expect real.picks() == model.picks
+  expect real.locks() == names.filter(name => model.locks.has(name))
+}
+
 fn set_lock(edit real: Picker, edit model: Model, row: Str, is_locked: Bool) {
   if is_locked {
     real.lock(row)
@@ -339,6 +361,35 @@ fn compare_opening(seed: Int) {
     if rng.choice(model.rows) is some(row) {
       set_lock(edit real, edit model, row.name, is_locked: rng.below(3) == 0)
     }
+  }
+}
+
+test "random carts are restored as in the model" { compare_restoring(each(0..150)) }
+
+test "generated carts are restored as in the model" (seed: u32) { compare_restoring(seed) }
+
+// The carts are saved before a third of the combinations are discontinued, and some are garbled.
+fn compare_restoring(seed: Int) {
+  var rng = random.new(seed)
+  earlier = random_model(edit rng)
+  var model = Model { ..earlier, combinations: earlier.combinations.filter(_ => rng.below(3) > 0) }
+  var real = Picker(model.rows, model.combinations)
+  for combination in earlier.combinations {
+    var picks = List<Choice>(), locks = List<Text>()
+    for at, row in model.rows {
+      if rng.below(3) > 0 {
+        picks.push(Choice { row: row.name, value: combination.values[at] })
+      }
+
+      if rng.below(3) == 0 { locks.push(row.name) }
+    }
+
+    if rng.below(5) == 0 { picks.push(Choice { row: "row {rng.below(7)}", value: "a" }) }
+    if rng.below(5) == 0 { locks.push("row {rng.below(7)}") }
+    rng.shuffle(edit picks)
+    restore_in_both(edit real, edit model, picks, locks)
+    expect real.view() == model.view()
+    take_random_step(edit real, edit model, edit rng)
   }
 }
 

@@ -1,5 +1,7 @@
-import picker { Choice, Combination, Picker, Row }
+import picker { Choice, Combination, ConflictingPicks, Picker, Row }
 
+const small = Choice { row: "Size", value: "S" }
+const large = Choice { row: "Size", value: "L" }
 const medium = Choice { row: "Size", value: "M" }
 const blue = Choice { row: "Color", value: "Blue" }
 
@@ -13,15 +15,76 @@ const without_blue_m: List<Combination> = [
   Combination { item: "red-m", values: ["M", "Red"] },
 ]
 
-// Restores a session as README.md says to.
-fn restored(take shop: Picker, picks: [Choice], locks: [Text]) -> Picker {
-  for choice in picks { shop.pick(choice.row, choice.value) }
-  for row in locks { shop.lock(row) }
-  shop
-}
-
 test "a cart whose shirt was discontinued is refused, in either order, locked or not" {
   picks: List<Choice> = each([medium, blue], [blue, medium])
   locks: List<Text> = each(["Size"], [])
-  expect restored(Picker(rows, without_blue_m), picks, locks) fails _
+  expect Picker(rows, without_blue_m).restored(picks, locks) fails ConflictingPicks {}
+}
+
+test "a cart that still exists is restored, and its other rows are filled in" {
+  cart = Picker(rows, without_blue_m).restored([medium], ["Size"])
+  expect cart.view().rows.map(row => row.selected) == [:picked("M"), :automatic("Red")]
+  expect cart.outcome() == :available("red-m")
+}
+
+test "a cart that's sold out is restored, with its picks in their order" {
+  blue_m = Combination { item: "blue-m", values: ["M", "Blue"], is_available: false }
+  cart = Picker(rows, without_blue_m + [blue_m]).restored([blue, medium], ["Size"])
+  expect cart.picks() == [blue, medium]
+  expect cart.locks() == ["Size"]
+  expect cart.outcome() == :sold_out("blue-m")
+}
+
+test "the copy has just the saved picks and locks, and the first picker keeps its own" {
+  var shop = Picker(rows, without_blue_m)
+  shop.lock("Color")
+  shop.pick("Color", "Red")
+  cart = shop.restored([small], ["Size"])
+  expect cart.picks() == [small]
+  expect cart.locks() == ["Size"]
+  expect cart.outcome() == :available("blue-s")
+  expect shop.picks() == [Choice { row: "Color", value: "Red" }]
+  expect shop.locks() == ["Color"]
+  expect shop.outcome() == :available("red-m")
+}
+
+test "the copy has the picker's stock as it is now" {
+  var shop = Picker(rows, without_blue_m)
+  shop.set_available(["red-m"], false)
+  expect shop.restored([medium], []).outcome() == :sold_out("red-m")
+}
+
+test "a lock that's listed twice is harmless" {
+  var cart = Picker(rows, without_blue_m).restored([], ["Size", "Size"])
+  expect cart.locks() == ["Size"]
+  cart.unlock("Size")
+  expect cart.locks().is_empty()
+}
+
+test "an unknown row or value is named, even if the picks conflict too" {
+  shop = Picker(rows, without_blue_m)
+  expect shop.restored([large, blue], []) fails :value(large)
+  expect shop.restored([small], ["Fit"]) fails :row("Fit")
+  expect shop.restored([Choice { row: "Fit", value: "slim" }], []) fails :row("Fit")
+  expect shop.restored([small, medium, large], []) fails :value(large)
+  expect shop.restored([medium, blue], ["Fit"]) fails :row("Fit")
+}
+
+test "a value that its row lists is unknown if no combination has it" {
+  expect Picker(rows, without_blue_m[..1]).restored([medium], []) fails :value(medium)
+}
+
+test "picks that name a row twice are refused, even with the same value" {
+  second = each(medium, small)
+  expect Picker(rows, without_blue_m).restored([small, second], []) fails ConflictingPicks {}
+}
+
+test "a cart with no picks is restored, even if there are no combinations" {
+  cart = Picker(rows, []).restored([], ["Size"])
+  expect cart.locks() == ["Size"]
+  expect cart.outcome() == :sold_out(none)
+}
+
+test "a refusal says that the picks conflict" {
+  expect ConflictingPicks {}.text() == "the saved picks don't exist together"
 }
