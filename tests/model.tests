@@ -393,6 +393,42 @@ fn compare_restoring(seed: Int) {
   }
 }
 
+test "random changes of stock agree with the model" { compare_stock(each(0..150)) }
+
+test "generated changes of stock agree with the model" (seed: u32) { compare_stock(seed) }
+
+// There are few items, so that most of the named combinations share theirs with ones that aren't.
+fn compare_stock(seed: Int) {
+  var rng = random.new(seed)
+  var model = random_model(edit rng, item_count: 3)
+  var real = Picker(model.rows, model.combinations)
+  for _ in 0..10 {
+    take_random_step(edit real, edit model, edit rng)
+    if rng.choice(model.rows) is some(row) {
+      set_lock(edit real, edit model, row.name, is_locked: rng.below(3) == 0)
+    }
+
+    var named = List<Combination>()
+    for _ in 0..rng.below(5) {
+      if rng.choice(model.combinations) is some(combination) { named.push(combination) }
+    }
+
+    is_available = rng.below(2) == 0
+    real.set_available(named.map(combination => combination.item), is_available)
+    for edit combination in model.combinations {
+      if named.any(other => other.values == combination.values) {
+        combination.is_available = is_available
+      }
+    }
+
+    // With no picks or locks, the alternatives are all that's on sale.
+    expect real.restored([], []).alternatives(100).map(found => found.values)
+      == model.combinations.filter(other => other.is_available).map(other => other.values)
+    expect real.view() == model.view()
+    expect real.picks() == model.picks
+  }
+}
+
 type Cell = missing | available | sold_out
 
 test "every catalog of two rows with two values agrees with the model, after any three clicks" {
