@@ -32,6 +32,7 @@
 16. Opening the same item again straight away changes nothing.
 17. A session that's restored in one call has exactly the picks and locks that I saved, or else I'm
     told that it can't be restored.
+18. A change of stock changes just the combinations that I named, by item or by values.
 
 ## Other rules
 "Locked picks" are those in rows other than the clicked one.
@@ -51,7 +52,7 @@
 - A sold-out value is a possibility only when the picks lead to nothing that's available. So a row
   with one available value and one that's sold out is filled in.
 - A click follows the stock as it is now, so after a change of stock it may differ from an old
-  preview. The caller has to draw a new view after `set_available`.
+  preview. The caller has to draw a new view after any change of stock.
 - A change of stock may resolve another item. With Blue picked and M filled in, if S comes back and
   M sells out, the item becomes the small one, even if Size is locked, and in a restored session too.
 - Names, values and items are compared exactly, so "Red" and "red" are different values.

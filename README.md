@@ -59,14 +59,15 @@ demo/main.stet is a whole download page in the terminal. Build it with
 | `alternatives(limit)` | Returns up to `limit` available combinations that have every locked pick, each with its `item`, its `values` and the picks that it `gives_up`. Those that give up fewer come first, then those that keep newer picks, and then the catalog's order decides. |
 | `take_combination(values)` | Picks a whole combination. Shared picks keep their age, and its other values become the newest. Fails with a `TakeError`: `:unknown`, else `:sold_out(item)`, else `:blocked(picks)` with the locked picks that it lacks. |
 | `open_item(item)` | Picks all of an item's values as `take_combination` does, but even if it's sold out. Of its combinations that have every locked pick, an available one comes first, and then they rank as alternatives do. Fails with `Blocked` if none has every locked pick. |
-| `set_available(items, is_available)` | Updates the stock. It never changes the picks. |
+| `set_available(items, is_available)` | Updates the stock of every combination of those items. It never changes a pick or a lock. |
+| `set_combinations_available(combinations, is_available)` | Does the same for just those combinations, each given by its values in row order. Fails with `UnknownCombination`, which has the `values` of one that doesn't exist. |
 | `picks()` | Returns the picks, oldest first. |
 | `locks()` | Returns the locked rows' names. |
 | `restored(picks, locks)` | Returns a copy with this Picker's catalog and stock, and just those picks, in their order, and those locks. The picks may be sold out. Fails with `NotFound` for an unknown name, and otherwise with `ConflictingPicks` if they don't exist together or name a row twice. |
 
-A call that fails changes nothing. Apart from `take_combination`, one that names an unknown row,
-value or item fails with `NotFound`. A value that's in no combination counts as unknown, even if its
-row lists it.
+A call that fails changes nothing. Apart from the two that take whole combinations, one that names
+an unknown row, value or item fails with `NotFound`. A value that's in no combination counts as
+unknown, even if its row lists it.
 
 A row's `selected` is `:empty`, `:picked(value)` or `:automatic(value)`. Each of its options has a
 `label`, and a preview of the click: the `changes` to other rows, each with its `before` and `after`,
@@ -116,7 +117,8 @@ and a pick about 5 ms.
   took about two thirds of a view.
 - `restored` reads the catalog at most once for each pick, and once more.
 - `rules_out` costs two views, so call it for the value under the pointer and not for all of them.
-- `set_available` reads the whole catalog, so give it many items at once.
+- A change of stock reads the whole catalog, so give it many items or combinations at once. Changing
+  all 100,000 by their values took about 150 ms.
 
 ## What's proved
 A catalog is accepted exactly when no row, value or combination is repeated, and each combination
@@ -158,7 +160,8 @@ For every catalog that's accepted, and after any calls:
 - **Clearing.** `clear` takes back just that row's pick, and `clear_all` every pick. Neither they,
   `pick`, `take_combination` nor `open_item` change the rows or the stock.
 - **Stock.** `set_available` gives the new stock to every combination of the items that it names,
-  and to no others. It leaves the picks alone, but may change automatic choices, and so the item.
+  and `set_combinations_available` to each combination that it names. Neither changes any other.
+  They leave the picks alone, but may change automatic choices, and so the item.
 - **Sessions.** `picks()` lists just the picks, oldest first. Whatever it's given, `restored` either
   returns a copy with exactly those picks and locks and the same catalog and stock, or fails as the
   table says. With the same rows, a saved session is refused only if it has picks and no combination
@@ -166,8 +169,8 @@ For every catalog that's accepted, and after any calls:
 - **Picking one by one.** On a new Picker for the same catalog, picking a session's values in order
   keeps them all, even if the stock has changed. Its rows can be locked before or after that.
 - **Refusals.** A call that fails changes nothing. `take_combination` and `restored` fail as above.
-  Any other call fails exactly when it's given an unknown row, value or item, which it names, or
-  when it tries to pick or open something that's blocked.
+  Any other call fails exactly when it's given an unknown row, value, item or combination, which it
+  names, or when it tries to pick or open something that's blocked.
 - **No crashes.** Nothing in the package panics, and no call of a Picker runs forever, given enough
   memory. A program that says `must not panic` can use it, as test/importer.sh shows.
 
@@ -182,7 +185,8 @@ lock_laws.stet, opening_laws.stet and restoring_laws.stet.
   sessions are compared with a slow model that tries every repair, on random catalogs of up to six
   rows and on every catalog of two rows with two values, with and without locks.
 - The wording of errors, and the demo.
-- Speed, loosely: test/large.stet fails if a step on a large catalog takes over ten seconds, or if
-  ten alternatives or opening an item take longer than a view.
+- Speed, loosely: test/large.stet fails if a step on a large catalog takes over ten seconds, if
+  ten alternatives or opening an item take longer than a view, or if restocking every combination by
+  its values takes over a second.
 
 Nothing says which mistake is reported when there are several.

@@ -10,6 +10,18 @@ pub data Combination { item: Text, values: List<Text>, is_available: Bool = true
 // A combination as the picker keeps it, so that filtering and grouping don't copy its text.
 pub type Listing = Frozen<Combination>
 
+pub fn set_stock(
+  edit listings: List<Listing>,
+  is_available: Bool,
+  is_named: pure fn(Listing) -> Bool,
+) {
+  for edit listing in listings {
+    if is_named(listing) {
+      listing.edit_value(combination => { combination.is_available = is_available })
+    }
+  }
+}
+
 // A value in a row, by name.
 pub data Choice { row: Text, value: Text }
 

@@ -71,6 +71,16 @@ ConflictingPicks is Shown {
   fn text(self) -> Text { "the saved picks don't exist together" }
 }
 
+// Values that no combination has, as when there are too few or too many.
+pub data UnknownCombination { values: List<Text> }
+
+UnknownCombination is Shown {
+  fn text(self) -> Text {
+    named = @values.map(value => "\"{value}\"")
+    "no combination has the values [{named.join(", ")}]"
+  }
+}
+
 fn blocked_message(choices: [Choice]) -> Text {
   named = choices.map(choice => "\"{choice.value}\" in the row \"{choice.row}\"")
   "locked picks are in the way: {named.join(", ")}"
@@ -284,11 +294,43 @@ pub fn Picker.set_available(edit self, items: [Text], is_available: Bool) fails 
   found = Set.of(@listings.filter(listing => named.has(listing.item)).map(listing => listing.item))
   if items.first_where(item => not found.has(item)) is some(item) { fail :item(item) }
 
-  for edit listing in @listings {
-    if named.has(listing.item) {
-      listing.edit_value(combination => { combination.is_available = is_available })
+  catalog.set_stock(edit @listings, is_available, listing => named.has(listing.item))
+}
+
+// Marks just these combinations as available or sold out, each by its values in the rows' order.
+// Otherwise it's like `set_available`.
+pub fn Picker.set_combinations_available(edit self, combinations: [List<Text>], is_available: Bool)
+    fails UnknownCombination {
+  claim never panics
+  claim terminates
+  claim succeeds == every values in combinations {
+    any listing in old @listings { listing.values == values }
+  }
+
+  claim if fails { identical(self, old self) }
+  claim if fails error {
+    combinations.has(error.values) and every listing in @listings { listing.values != error.values }
+  }
+
+  claim @rows == old @rows and @picked == old @picked and @listings.size == old @listings.size
+  claim identical(@locked, old @locked)
+  claim if succeeds {
+    every at, before in old @listings {
+      @listings[at].item == before.item
+        and @listings[at].values == before.values
+        and @listings[at].is_available
+          == if combinations.has(before.values) { is_available } else { before.is_available }
     }
   }
+
+  named = Set.of(combinations)
+  found =
+    Set.of(@listings.filter(listing => named.has(listing.values)).map(listing => listing.values))
+  if combinations.first_where(values => not found.has(values)) is some(values) {
+    fail UnknownCombination { values }
+  }
+
+  catalog.set_stock(edit @listings, is_available, listing => named.has(listing.values))
 }
 
 // Returns what the person picked, oldest first, without the automatic choices.

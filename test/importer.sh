@@ -28,6 +28,7 @@ pub fn browse(
 ) -> Bool {
   var shop = Picker(rows, combinations)
   shop.set_available(combinations.map(combination => combination.item), true)
+  shop.set_combinations_available(combinations.map(combination => combination.values), true)
   shop.lock(row)
   shop.pick(row, value)
   for alternative in shop.alternatives(limit) { shop.take_combination(alternative.values) }

@@ -41,6 +41,7 @@ fn run_shape(row_count: Size, value_count: Size, count: Size) {
   shop.set_available(combinations.map(combination => combination.item), false)
   report("selling out", edit start)
   if shop.outcome() != :sold_out(combinations[1].item) { panic("the item didn't sell out") }
+  run_restocking(shop, combinations)
 }
 
 fn run_alternatives(take shop: Picker, count: Size, edit start: MonotonicTime) {
@@ -72,6 +73,18 @@ fn run_restoring(shop: Picker, rows: [Row], wanted: Combination, edit start: Mon
   cart = shop.restored(picks, rows.map(row => row.name))
   report("restoring", edit start)
   if cart.outcome() != :available(wanted.item) { panic("{wanted.item} wasn't restored") }
+}
+
+fn run_restocking(shop: Picker, combinations: [Combination]) {
+  all = combinations.map(combination => combination.values)
+  for_all = best_time(() => {
+    var own = copy shop
+    own.set_combinations_available(all, true) catch _ { panic("a combination was unknown") }
+    if own.outcome() is not :available(_) { panic("the item wasn't restocked") }
+  })
+
+  Console.print("  restocking all by their values: {for_all.ms()} ms")
+  if for_all > 1s { panic("restocking took over a second") }
 }
 
 // Opening has the most to rank when every combination is the same item, and every row is picked.

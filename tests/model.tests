@@ -414,7 +414,7 @@ fn compare_stock(seed: Int) {
     }
 
     is_available = rng.below(2) == 0
-    real.set_available(named.map(combination => combination.item), is_available)
+    real.set_combinations_available(named.map(combination => combination.values), is_available)
     for edit combination in model.combinations {
       if named.any(other => other.values == combination.values) {
         combination.is_available = is_available

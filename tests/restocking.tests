@@ -1,25 +1,61 @@
-import picker { Picker }
-import ./shop { downloads }
+import picker { UnknownCombination }
+import ./shop { downloads, spelled }
 
+const linux_x64: List<Text> = ["Linux", "x64", "zip"]
 const linux_arm: List<Text> = ["Linux", "arm64", "zip"]
 const windows_x64: List<Text> = ["Windows", "x64", "zip"]
-
-// Restocks these combinations in the only way that there is, which is by their item.
-fn restock(edit page: Picker, combinations: [List<Text>]) {
-  for values in combinations {
-    var probe = downloads("")
-    probe.take_combination(values)
-    if probe.outcome() is :available(item) { page.set_available([item], true) }
-  }
-}
 
 test "restocking two of an item's combinations doesn't offer its third" {
   var page = downloads("")
   page.set_available(["portable.zip"], false)
-  restock(edit page, [linux_arm, windows_x64])
+  page.set_combinations_available([linux_arm, windows_x64], true)
   expect page.view() == downloads("").view()
   page.pick("System", "Windows")
   page.pick("Processor", "arm64")
   page.pick("Format", "zip")
   expect page.outcome() == :sold_out("portable.zip")
+}
+
+test "one combination sells out without its item's others, and the item brings it back" {
+  var page = downloads("System=macOS Processor=arm64")
+  page.set_combinations_available([["macOS", "arm64", "installer"]], false)
+  expect spelled(page.picks()) == "System=macOS Processor=arm64"
+  expect page.outcome() == :sold_out("mac.dmg")
+  expect page.view().row("Processor")?.option("x64")?.label == :compatible
+  page.set_available(["mac.dmg"], true)
+  expect page.outcome() == :available("mac.dmg")
+}
+
+test "an unknown combination is named, and the others are left as they were" {
+  values: List<Text> = each(
+    ["Linux", "x64", "installer"],
+    ["Linux", "x64"],
+    ["Linux", "x64", "zip", "zip"],
+    ["x64", "Linux", "zip"],
+    [],
+  )
+
+  var page = downloads("")
+  expect page.set_combinations_available([linux_x64, values], false) fails UnknownCombination {
+    values,
+  }
+
+  expect page.set_combinations_available([values], false) fails UnknownCombination { values }
+  page.pick("System", "Linux")
+  page.pick("Processor", "x64")
+  expect page.outcome() == :available("linux.zip")
+}
+
+test "listing no combination, or one twice, is harmless" {
+  var page = downloads("System=Linux Processor=x64")
+  before = page.view()
+  page.set_combinations_available([], each(false, true))
+  expect page.view() == before
+  page.set_combinations_available([linux_x64, linux_x64], false)
+  expect page.outcome() == :sold_out("linux.zip")
+}
+
+test "a refusal says which combination is unknown" {
+  expect UnknownCombination { values: ["Linux", "x64"] }.text()
+    == `no combination has the values ["Linux", "x64"]`
 }
