@@ -122,6 +122,14 @@ fn restore(edit shop: Picker, saved: Picker) {
   }
 }
 
+// Makes a copy for a new visitor. Apart from the picks and locks, all that a Picker holds is
+// shared, so a large catalog can't make a copy cost more.
+fn welcome_visitor(shop: Picker) -> Picker {
+  claim never allocates
+
+  Picker { ..shop, picked: [], locked: Set() }
+}
+
 // Nothing that's available with the clicked value and the locked picks would have let the person
 // keep more picks.
 internal proof fn no_pick_is_lost_needlessly(
