@@ -33,6 +33,7 @@
 17. A session that's restored in one call has exactly the picks and locks that I saved, or else I'm
     told that it can't be restored.
 18. A change of stock changes just the combinations that I named, by item or by values.
+19. Nothing that's done to one copy changes another.
 
 ## Other rules
 "Locked picks" are those in rows other than the clicked one.

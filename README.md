@@ -107,6 +107,16 @@ cart = shirts.restored(saved_picks, saved_locks) catch error {
 Don't restore by picking the values one by one. Each is then a click, so if the catalog has changed,
 a later one can cost an earlier pick with no error.
 
+## What a copy costs
+A server can keep a `copy` of one Picker for each visitor. Each has its own picks, locks and stock,
+so a change of stock has to be made in every copy that should see it.
+- A copy takes memory and time just for its picks and locks, however large the catalog is. With
+  100,000 combinations, 1,000 copies took under 1 MB and 1 ms. A copy from `restored` is as small.
+- The first time that its stock really changes, a copy takes 8 bytes for each of the catalog's
+  combinations. It also gets its own copy of each one that changed, which is a few hundred bytes.
+  Later copies of it share both. So to restock many visitors, change one Picker, and call its
+  `restored` with each visitor's picks and locks.
+
 ## Speed
 With 100,000 combinations in six rows of ten values, a view took 75 to 170 ms with all its previews,
 and a pick about 5 ms.
@@ -115,7 +125,7 @@ and a pick about 5 ms.
 - Ten alternatives took about 7 ms, and all 100,000 under half a second. Locks don't slow a view.
 - Opening an item took a few ms. At worst, with all 100,000 sharing one item in just two rows, it
   took about two thirds of a view.
-- `restored` reads the catalog at most once for each pick, and once more.
+- `restored` took about 3 ms. It reads the catalog at most once for each pick, and once more.
 - `rules_out` costs two views, so call it for the value under the pointer and not for all of them.
 - A change of stock reads the whole catalog, so give it many items or combinations at once. Changing
   all 100,000 by their values took about 150 ms.
@@ -171,6 +181,7 @@ For every catalog that's accepted, and after any calls:
 - **Refusals.** A call that fails changes nothing. `take_combination` and `restored` fail as above.
   Any other call fails exactly when it's given an unknown row, value, item or combination, which it
   names, or when it tries to pick or open something that's blocked.
+- **Copies.** Copying all of a Picker but its picks and locks allocates no memory, in a native build.
 - **No crashes.** Nothing in the package panics, and no call of a Picker runs forever, given enough
   memory. A program that says `must not panic` can use it, as test/importer.sh shows.
 
@@ -184,9 +195,12 @@ lock_laws.stet, opening_laws.stet and restoring_laws.stet.
 - The order of the lists from `rules_out` and `gives_up`, and that they have no repeats. Whole
   sessions are compared with a slow model that tries every repair, on random catalogs of up to six
   rows and on every catalog of two rows with two values, with and without locks.
+- That a copy stays small when it's restored, or when a change of stock changes nothing.
+- That nothing done to one copy changes another. The language sees to that, and several copies are
+  also compared with the model, and changed from several tasks at once.
 - The wording of errors, and the demo.
 - Speed, loosely: test/large.stet fails if a step on a large catalog takes over ten seconds, if
-  ten alternatives or opening an item take longer than a view, or if restocking every combination by
-  its values takes over a second.
+  ten alternatives, opening an item or 1,000 copies take longer than a view, or if restocking every
+  combination by its values takes over a second.
 
 Nothing says which mistake is reported when there are several.

@@ -86,9 +86,14 @@ fn blocked_message(choices: [Choice]) -> Text {
   "locked picks are in the way: {named.join(", ")}"
 }
 
-// A catalog, with one person's picks and locks. A copy shares the combinations, and picks and locks
-// on its own.
-pub type Picker { rows: List<Row>, listings: List<Listing>, picked: List<Pick>, locked: Locks }
+// A catalog, with one person's picks and locks. A copy has its own picks, locks and stock, but
+// shares the rows, and the combinations until its stock changes.
+pub type Picker {
+  rows: Frozen<List<Row>>,
+  listings: Frozen<List<Listing>>,
+  picked: List<Pick>,
+  locked: Locks,
+}
   // The catalog stays valid, so a name means one thing, and a value for each row names one item.
   claim catalog.are_unambiguous(@rows)
   claim every listing in @listings { catalog.are_listed(listing.values, @rows) }
@@ -104,7 +109,7 @@ pub fn Picker.new(take rows: List<Row>, combinations: [Combination]) -> Picker f
   claim succeeds == catalog.is_valid(old rows, combinations)
   claim if fails error { catalog.is_real_fault(error, old rows, combinations) }
   claim if succeeds {
-    result.rows == old rows
+    result.rows.value == old rows
       and result.picked.is_empty()
       and result.locked.is_empty()
       and result.listings.size == combinations.size
@@ -113,7 +118,7 @@ pub fn Picker.new(take rows: List<Row>, combinations: [Combination]) -> Picker f
 
   catalog.check(rows, combinations)
   listings = combinations.map(combination => Frozen.of(combination))
-  Picker { rows, listings, picked: [], locked: Set() }
+  Picker { rows: Frozen.of(rows), listings: Frozen.of(listings), picked: [], locked: Set() }
 }
 
 // Makes this value the newest pick, unless it's blocked. If it doesn't exist together with the

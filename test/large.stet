@@ -36,6 +36,7 @@ fn run_shape(row_count: Size, value_count: Size, count: Size) {
   run_alternatives(shop, count, edit start)
   run_locks(shop, rows, edit start)
   run_restoring(shop, rows, combinations[count - 1], edit start)
+  run_copies(shop, rows)
   run_opening(rows, combinations)
   start = Clock.monotonic()
   shop.set_available(combinations.map(combination => combination.item), false)
@@ -73,6 +74,19 @@ fn run_restoring(shop: Picker, rows: [Row], wanted: Combination, edit start: Mon
   cart = shop.restored(picks, rows.map(row => row.name))
   report("restoring", edit start)
   if cart.outcome() != :available(wanted.item) { panic("{wanted.item} wasn't restored") }
+}
+
+fn run_copies(shop: Picker, rows: [Row]) {
+  for_copies = best_time(() => {
+    var copies = List.filled_by(1000, _ => copy shop)
+    for edit own in copies {
+      own.lock(rows[0].name) catch _ { panic("the row wasn't locked") }
+    }
+  })
+
+  for_view = best_time(() => { _ = shop.view() })
+  Console.print("  1,000 copies: {for_copies.micros()} us")
+  if for_copies > for_view { panic("1,000 copies took longer than a view") }
 }
 
 fn run_restocking(shop: Picker, combinations: [Combination]) {

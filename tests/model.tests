@@ -245,8 +245,7 @@ fn restore_in_both(edit real: Picker, edit model: Model, picks: [Choice], locks:
     model = Model { ..model, picks, locks }
   }
 
-  expect real.picks() == model.picks
-  expect real.locks() == names.filter(name => model.locks.has(name))
+  expect_same_state(real, model)
 }
 
 fn set_lock(edit real: Picker, edit model: Model, row: Str, is_locked: Bool) {
@@ -408,24 +407,59 @@ fn compare_stock(seed: Int) {
       set_lock(edit real, edit model, row.name, is_locked: rng.below(3) == 0)
     }
 
-    var named = List<Combination>()
-    for _ in 0..rng.below(5) {
-      if rng.choice(model.combinations) is some(combination) { named.push(combination) }
-    }
-
-    is_available = rng.below(2) == 0
-    real.set_combinations_available(named.map(combination => combination.values), is_available)
-    for edit combination in model.combinations {
-      if named.any(other => other.values == combination.values) {
-        combination.is_available = is_available
-      }
-    }
-
-    // With no picks or locks, the alternatives are all that's on sale.
-    expect real.restored([], []).alternatives(100).map(found => found.values)
-      == model.combinations.filter(other => other.is_available).map(other => other.values)
+    change_random_stock(edit real, edit model, edit rng)
+    expect_same_state(real, model)
     expect real.view() == model.view()
-    expect real.picks() == model.picks
+  }
+}
+
+fn change_random_stock(edit real: Picker, edit model: Model, edit rng: random.Rng) {
+  var named = List<List<Text>>()
+  for _ in 0..rng.below(5) {
+    if rng.choice(model.combinations) is some(combination) { named.push(combination.values) }
+  }
+
+  is_available = rng.below(2) == 0
+  real.set_combinations_available(named, is_available)
+  for edit combination in model.combinations {
+    if named.has(combination.values) { combination.is_available = is_available }
+  }
+}
+
+fn expect_same_state(real: Picker, model: Model) {
+  expect real.picks() == model.picks
+  expect real.locks() == model.rows.map(row => row.name).filter(name => model.locks.has(name))
+
+  // With no picks or locks, the alternatives are all that's on sale.
+  expect real.restored([], []).alternatives(100).map(found => found.values)
+    == model.combinations.filter(other => other.is_available).map(other => other.values)
+}
+
+test "random copies each agree with a model of their own" { compare_copies(each(0..50)) }
+
+test "generated copies each agree with a model of their own" (seed: u32) { compare_copies(seed) }
+
+// Each step changes one copy, which may be a copy of another, and then looks at them all.
+fn compare_copies(seed: Int) {
+  var rng = random.new(seed)
+  first = random_model(edit rng, item_count: 3)
+  var models = List.filled(3, first), reals = List.filled(3, Picker(first.rows, first.combinations))
+  for _ in 0..12 {
+    at = rng.below(3)
+    from = rng.below(3)
+    var real = copy reals[from], model = copy models[from]
+    match rng.below(4) {
+      0 => restore_in_both(edit real, edit model, models[at].picks, models[at].locks)
+      1 => change_random_stock(edit real, edit model, edit rng)
+      2 => if rng.choice(model.rows) is some(row) {
+        set_lock(edit real, edit model, row.name, is_locked: rng.below(2) == 0)
+      }
+      else => take_random_step(edit real, edit model, edit rng)
+    }
+
+    reals[at] = real
+    models[at] = model
+    for other in 0..3 { expect_same_state(reals[other], models[other]) }
   }
 }
 
