@@ -1,11 +1,7 @@
 # Notes
 
 ## Open questions about the spec
-- **May opening an item replace a locked pick?** Its ticket says that an item opens "at any time"
-  and replaces what was picked, but doesn't mention locks, and rule 11 protects a locked pick. We
-  keep rule 11. Only the item's combinations that have every locked pick count, even if that means
-  opening one that's sold out, and if there are none, opening fails as blocked. A shop whose links
-  should always win can call `clear_all` first, which keeps the locks.
+None.
 
 ## Rules that must always hold
 1. A value labeled compatible leads to something that I can get, and costs me none of my picks in
@@ -34,6 +30,7 @@
     told that it can't be restored.
 18. A change of stock changes just the combinations that I named, by item or by values.
 19. Nothing that's done to one copy changes another.
+20. Opening an item never replaces a locked pick.
 
 ## Other rules
 "Locked picks" are those in rows other than the clicked one.
@@ -61,7 +58,9 @@
   picked. So one list of sizes can serve many products. It's refused as unknown, never as blocked.
 - Picking a value again makes it the newest pick. Picking an automatic choice makes it a real pick.
 - A pick that's given up is forgotten, and doesn't return when the conflict goes away.
-- Several combinations may share an item. `set_available` then changes them all.
+- Several combinations may share an item. `set_available` then changes them all, even one that was
+  never in stock.
+- One unknown item or combination stops a whole change of stock, and the first is named.
 - A catalog with no combinations is sold out. One with no rows and one combination is resolved.
 - Taking too few or too many values fails as an unknown combination.
 - Taking a combination or opening an item fills a locked row that has no pick, as a click in that

@@ -70,3 +70,8 @@ the ticket "Keep my size" (5e2c133), and the numbers go on from above.
 9. **Each copy of a Picker costs about 8 bytes for every combination,** though its comment says that
    copies share them. With 100,000 combinations, 1,000 copies took 740 MB and 1.4 s. A server should
    keep each visitor's `picks()` and `locks()`, and not a Picker. README.md doesn't say so.
+
+## The owner's decisions
+The ticket "A saved cart in the wrong size, a restock that offers too much, and costly copies"
+settled all nine cases. `set_combinations_available` answers 1, `restored` answers 5, and copies now
+share the catalog, which answers 9. The other six stay as they are, and so does the question in 2.
