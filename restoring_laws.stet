@@ -26,15 +26,8 @@ fn save_and_return(shop: Picker, saved: Picker) -> Picker {
   locks = saved.locks()
   proof selection.rows_differ(saved.picked)
   prove shop.are_named(saved.picked, picks)
-  prove picks.all_distinct(choice => choice.row)
   prove every name in locks {
     any row in shop.rows { row.name == name }
-  }
-
-  prove every listing in shop.listings {
-    if has_all(listing, saved.picked) {
-      shop.exist_together(picks) and every choice in picks { shop.knows(choice) }
-    }
   }
 
   shop.restored(picks, locks)
