@@ -60,7 +60,7 @@ None.
 - A pick that's given up is forgotten, and doesn't return when the conflict goes away.
 - Several combinations may share an item. `set_available` then changes them all, even one that was
   never in stock.
-- One unknown item or combination stops a whole change of stock, and the first is named.
+- One unknown item or combination stops a whole change of stock.
 - A catalog with no combinations is sold out. One with no rows and one combination is resolved.
 - Taking too few or too many values fails as an unknown combination.
 - Taking a combination or opening an item fills a locked row that has no pick, as a click in that

@@ -95,7 +95,7 @@ Three matter to any screen:
   is in stock with other values. If a link should always win, call `clear_all` first.
 
 ## Saving a session
-Save `picks()` and `locks()`, and give them to `restored`. You get exactly that session, or a failure.
+Save `picks()` and `locks()`, and give them to `restored`. You get that very session, or a failure.
 
 ```stet fragment
 cart = shirts.restored(saved_picks, saved_locks) catch error {
@@ -181,7 +181,7 @@ For every catalog that's accepted, and after any calls:
 - **Refusals.** A call that fails changes nothing. `take_combination` and `restored` fail as above.
   Any other call fails exactly when it's given an unknown row, value, item or combination, which it
   names, or when it tries to pick or open something that's blocked.
-- **Copies.** Copying all of a Picker but its picks and locks allocates no memory, in a native build.
+- **Copies.** In a native build, nothing in a Picker but its picks and locks allocates when copied.
 - **No crashes.** Nothing in the package panics, and no call of a Picker runs forever, given enough
   memory. A program that says `must not panic` can use it, as test/importer.sh shows.
 
@@ -198,9 +198,10 @@ lock_laws.stet, opening_laws.stet and restoring_laws.stet.
 - That a copy stays small when it's restored, or when a change of stock changes nothing.
 - That nothing done to one copy changes another. The language sees to that, and several copies are
   also compared with the model, and changed from several tasks at once.
+- Which unknown name `restored` reports, if there are several.
 - The wording of errors, and the demo.
 - Speed, loosely: test/large.stet fails if a step on a large catalog takes over ten seconds, if
   ten alternatives, opening an item or 1,000 copies take longer than a view, or if restocking every
   combination by its values takes over a second.
 
-Nothing says which mistake is reported when there are several.
+Otherwise nothing says which mistake is reported when there are several.
