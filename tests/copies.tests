@@ -1,6 +1,7 @@
 import picker { Choice, Combination, Outcome, Picker, Row }
 import sim
 import tasks
+import ./shop { downloads }
 
 // Five rows of ten values, with the first `count` of their combinations, each its own item.
 fn grid(count: Size) -> Picker {
@@ -73,6 +74,17 @@ fn use_copy(edit own: Picker, use: Use) {
 test "a copy costs no more on a larger catalog, if it's restored or its stock stays the same" {
   use = each(Use.all)
   expect cost_with(5000, use) == cost_with(500, use)
+}
+
+test "a restored copy starts with the first picker's stock, and then has its own" {
+  var first = downloads("")
+  first.set_combinations_available([["Linux", "x64", "zip"]], false)
+  var own = first.restored([Choice { row: "System", value: "Linux" }], [])
+  expect own.outcome() == :available("portable.zip")
+  own.set_combinations_available([["Linux", "x64", "zip"]], true)
+  expect own.outcome() == :undecided
+  first.pick("System", "Linux")
+  expect first.outcome() == :available("portable.zip")
 }
 
 test "copies can be restored and change their stock at the same time" {

@@ -1,5 +1,5 @@
 import picker { Change, Choice, Option }
-import ./shop { after, spelled }
+import ./shop { after, jeans, spelled }
 
 fn option(clicks: Str, row: Str, value: Str) -> Option {
   after(clicks).view().row(row)?.option(value) else panic("no such option")
@@ -52,6 +52,13 @@ test "a value that's already ruled out isn't listed again" {
 
 test "what a conflicting click rules out is judged after its repair" {
   expect spelled(after("Color=Red").rules_out("Size", "L")) == "Color=Red"
+}
+
+test "a lock changes a click's repair, and so what it rules out" {
+  var shop = jeans("Size=M Fit=slim Color=red")
+  expect spelled(shop.rules_out("Color", "green")) == "Size=M"
+  shop.lock("Size")
+  expect spelled(shop.rules_out("Color", "green")) == "Fit=slim"
 }
 
 test "an unknown value has no preview" {

@@ -1,4 +1,4 @@
-import picker { UnknownCombination }
+import picker { Alternative, Combination, Picker, UnknownCombination }
 import ./shop { downloads, spelled }
 
 const linux_x64: List<Text> = ["Linux", "x64", "zip"]
@@ -24,6 +24,33 @@ test "one combination sells out without its item's others, and the item brings i
   expect page.view().row("Processor")?.option("x64")?.label == :compatible
   page.set_available(["mac.dmg"], true)
   expect page.outcome() == :available("mac.dmg")
+}
+
+test "a sold-out combination isn't filled in, listed, taken or opened while its item has another" {
+  var page = downloads("")
+  page.set_combinations_available([["macOS", "x64", "installer"]], false)
+  page.pick("System", "macOS")
+  page.lock("System")
+  expect page.view().rows.map(row => row.selected)
+    == [:picked("macOS"), :automatic("arm64"), :automatic("installer")]
+  expect page.outcome() == :available("mac.dmg")
+  expect page.alternatives(10)
+    == [Alternative { item: "mac.dmg", values: ["macOS", "arm64", "installer"], gives_up: [] }]
+  expect page.take_combination(["macOS", "x64", "installer"]) fails :sold_out("mac.dmg")
+  page.clear_all()
+  page.open_item("mac.dmg")
+  expect spelled(page.picks()) == "System=macOS Processor=arm64 Format=installer"
+}
+
+test "a product with no options sells out by its empty list of values" {
+  var shop = Picker([], [Combination { item: "mug", values: [] }])
+  shop.set_combinations_available([[]], false)
+  expect shop.outcome() == :sold_out("mug")
+  expect shop.restored([], []).outcome() == :sold_out("mug")
+  expect shop.alternatives(10).is_empty()
+  expect shop.take_combination([]) fails :sold_out("mug")
+  expect shop.open_item("mug") succeeds
+  expect shop.outcome() == :sold_out("mug")
 }
 
 test "an unknown combination is named, and the others are left as they were" {

@@ -1,9 +1,12 @@
-import picker { Choice, Combination, ConflictingPicks, Picker, Row }
+import picker { Blocked, Choice, Combination, ConflictingPicks, Picker, Row }
+import ./shop { jeans, spelled }
 
 const small = Choice { row: "Size", value: "S" }
 const large = Choice { row: "Size", value: "L" }
 const medium = Choice { row: "Size", value: "M" }
 const blue = Choice { row: "Color", value: "Blue" }
+const slim = Choice { row: "Fit", value: "slim" }
+const red = Choice { row: "Color", value: "red" }
 
 const rows: List<Row> = [
   Row { name: "Size", values: ["S", "M"] },
@@ -33,6 +36,27 @@ test "a cart that's sold out is restored, with its picks in their order" {
   expect cart.picks() == [blue, medium]
   expect cart.locks() == ["Size"]
   expect cart.outcome() == :sold_out("blue-m")
+}
+
+test "restored picks keep their age, so a tie gives up the one that was saved first" {
+  var cart = jeans("").restored([medium, slim, red], [])
+  cart.pick("Color", "green")
+  expect spelled(cart.picks()) == "Fit=slim Color=green"
+  expect cart.outcome() == :available("S-slim-green")
+
+  cart = jeans("").restored([slim, medium, red], [])
+  cart.pick("Color", "green")
+  expect spelled(cart.picks()) == "Size=M Color=green"
+  expect cart.outcome() == :available("M-loose-green")
+}
+
+test "restored locks block a value, and the pick in its way follows the stock" {
+  var cart = jeans("").restored([slim, medium, red], ["Size", "Fit"])
+  expect cart.pick("Color", "green") fails Blocked { blocked_by: [slim] }
+  cart.set_combinations_available([["M", "loose", "green"]], false)
+  expect cart.pick("Color", "green") fails Blocked { blocked_by: [medium] }
+  expect cart.picks() == [slim, medium, red]
+  expect cart.outcome() == :available("M-slim-red")
 }
 
 test "the copy has just the saved picks and locks, and the first picker keeps its own" {
@@ -65,9 +89,18 @@ test "an unknown row or value is named, even if the picks conflict too" {
   shop = Picker(rows, without_blue_m)
   expect shop.restored([large, blue], []) fails :value(large)
   expect shop.restored([small], ["Fit"]) fails :row("Fit")
-  expect shop.restored([Choice { row: "Fit", value: "slim" }], []) fails :row("Fit")
+  expect shop.restored([slim], []) fails :row("Fit")
   expect shop.restored([small, medium, large], []) fails :value(large)
   expect shop.restored([medium, blue], ["Fit"]) fails :row("Fit")
+}
+
+test "of several unknown names, the oldest pick is named, or else the first lock" {
+  shop = jeans("")
+  pink = Choice { row: "Color", value: "pink" }
+  extra_large = Choice { row: "Size", value: "XL" }
+  expect shop.restored([pink, extra_large], ["Wash"]) fails :value(pink)
+  expect shop.restored([extra_large, pink], ["Wash"]) fails :value(extra_large)
+  expect shop.restored([medium], ["Wash", "Length"]) fails :row("Wash")
 }
 
 test "a value that its row lists is unknown if no combination has it" {
