@@ -1,5 +1,5 @@
-import picker { Alternative, Choice, Combination, Picker, Row, TakeError }
-import ./shop { jeans, spelled }
+import picker { Alternative, Choice, Picker, TakeError }
+import ./shop { jeans, mug, spelled, universal_download }
 
 fn listed(shop: Picker, limit: Size) -> List<Text> {
   shop.alternatives(limit).map(found => "{found.item} ({spelled(found.gives_up)})")
@@ -46,15 +46,7 @@ test "an alternative doesn't have to keep an automatic choice, even in a locked 
 }
 
 test "combinations that share an item are separate alternatives" {
-  downloads = Picker(
-    [Row { name: "Processor", values: ["x64", "arm64"] }],
-    [
-      Combination { item: "universal.dmg", values: ["arm64"] },
-      Combination { item: "universal.dmg", values: ["x64"] },
-    ],
-  )
-
-  expect downloads.alternatives(10).map(found => found.values[0]) == ["arm64", "x64"]
+  expect universal_download().alternatives(10).map(found => found.values[0]) == ["arm64", "x64"]
 }
 
 test "taking a combination keeps the age of shared picks, and adds the others in row order" {
@@ -90,9 +82,9 @@ test "taking a combination fills a locked row that has no pick, which is then pr
 }
 
 test "a product with no options is its own alternative, and an empty catalog has none" {
-  var mug = Picker([], [Combination { item: "mug", values: [] }]), empty = Picker([], [])
-  expect listed(mug, 10) == ["mug ()"]
-  expect mug.take_combination([]) succeeds
+  var shop = mug(), empty = Picker([], [])
+  expect listed(shop, 10) == ["mug ()"]
+  expect shop.take_combination([]) succeeds
   expect empty.alternatives(10).is_empty()
   expect empty.take_combination([]) fails :unknown
 }

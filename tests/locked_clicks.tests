@@ -1,12 +1,8 @@
-import picker { Blocked, Choice, Option, Picker }
-import ./shop { jeans, spelled }
+import picker { Blocked, Choice, Option }
+import ./shop { jeans, option, spelled }
 
 const medium = Choice { row: "Size", value: "M" }
 const slim = Choice { row: "Fit", value: "slim" }
-
-fn option(shop: Picker, row: Str, value: Str) -> Option {
-  shop.view().row(row)?.option(value) else panic("no such option")
-}
 
 test "a conflict gives up a newer pick to keep a locked one" {
   var shop = jeans("lock=Size Size=M Fit=slim Color=red")

@@ -1,5 +1,5 @@
-import picker { Blocked, Choice, Combination, Picker }
-import ./shop { downloads, spelled }
+import picker { Blocked, Choice, Picker }
+import ./shop { downloads, mug, spelled }
 
 // Opens the item, checks that opening it again changes nothing, and returns the picks' values.
 fn open(edit page: Picker, item: Str) -> Text {
@@ -69,9 +69,9 @@ test "a sold-out combination that the rows show gives way to an available one of
 }
 
 test "a product with no options opens, and an empty catalog has nothing to open" {
-  var mug = Picker([], [Combination { item: "mug", values: [] }]), empty = Picker([], [])
-  expect open(edit mug, "mug") == ""
-  expect mug.outcome() == :available("mug")
+  var shop = mug(), empty = Picker([], [])
+  expect open(edit shop, "mug") == ""
+  expect shop.outcome() == :available("mug")
   expect empty.open_item("") fails :item("")
 }
 

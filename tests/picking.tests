@@ -1,33 +1,33 @@
 import picker { Choice, Combination, NotFound, Picker, Row }
-import ./shop { after, shirts, spelled }
+import ./shop { mug, shirts, spelled }
 
 test "picks resolve the item in any order" {
   clicks = each("Size=M Color=Red Sleeve=Long", "Sleeve=Long Size=M Color=Red")
-  expect spelled(after(clicks).picks()) == clicks
-  expect after(clicks).outcome() == :available("M Red Long")
+  expect spelled(shirts(clicks).picks()) == clicks
+  expect shirts(clicks).outcome() == :available("M-Red-Long")
 }
 
 test "the item is resolved as soon as the other rows are forced" {
-  expect after("Color=Red").outcome() == :undecided
-  expect after("Color=Green").outcome() == :available("L Green Short")
+  expect shirts("Color=Red").outcome() == :undecided
+  expect shirts("Color=Green").outcome() == :available("L-Green-Short")
 }
 
 test "a conflicting pick stays, and costs the older of two picks" {
-  expect spelled(after("Color=Red Sleeve=Short Size=L").picks()) == "Sleeve=Short Size=L"
-  expect spelled(after("Color=Blue Sleeve=Short Size=L").picks()) == "Sleeve=Short Size=L"
-  expect spelled(after("Sleeve=Short Color=Blue Size=L").picks()) == "Color=Blue Size=L"
+  expect spelled(shirts("Color=Red Sleeve=Short Size=L").picks()) == "Sleeve=Short Size=L"
+  expect spelled(shirts("Color=Blue Sleeve=Short Size=L").picks()) == "Sleeve=Short Size=L"
+  expect spelled(shirts("Sleeve=Short Color=Blue Size=L").picks()) == "Color=Blue Size=L"
 }
 
 test "picking a value again makes it the newest" {
-  expect spelled(after("Color=Blue Sleeve=Short Color=Blue Size=L").picks()) == "Color=Blue Size=L"
+  expect spelled(shirts("Color=Blue Sleeve=Short Color=Blue Size=L").picks()) == "Color=Blue Size=L"
 }
 
 test "a sold-out combination can be picked, and is named" {
-  expect after("Size=S Color=Blue").outcome() == :sold_out("S Blue Short")
+  expect shirts("Size=S Color=Blue").outcome() == :sold_out("S-Blue-Short")
 }
 
 test "picks can be taken back" {
-  var shop = after("Size=S Color=Blue")
+  var shop = shirts("Size=S Color=Blue")
   shop.clear("Sleeve")
   shop.clear("Size")
   expect spelled(shop.picks()) == "Color=Blue"
@@ -36,15 +36,15 @@ test "picks can be taken back" {
 }
 
 test "clearing everything starts over, with the stock as it is now" {
-  var shop = after("Size=S Color=Blue"), fresh = shirts()
-  shop.set_available(["L Green Short"], false)
-  fresh.set_available(["L Green Short"], false)
+  var shop = shirts("Size=S Color=Blue"), fresh = shirts("")
+  shop.set_available(["L-Green-Short"], false)
+  fresh.set_available(["L-Green-Short"], false)
   shop.clear_all()
   expect shop.view() == fresh.view()
 }
 
 test "an unknown name is refused, and changes nothing" {
-  var shop = after("Size=S")
+  var shop = shirts("Size=S")
   expect shop.pick("Fit", "Slim") fails :row("Fit")
   expect shop.clear("Fit") fails :row("Fit")
   value = each("XS", "XL", "Red")
@@ -60,7 +60,7 @@ test "a refusal says which name is unknown" {
 }
 
 test "a product with no options is resolved from the start" {
-  expect Picker([], [Combination { item: "mug", values: [] }]).outcome() == :available("mug")
+  expect mug().outcome() == :available("mug")
 }
 
 test "a picker can't be made from a faulty catalog" {

@@ -1,5 +1,5 @@
-import picker { Alternative, Combination, Picker, UnknownCombination }
-import ./shop { downloads, spelled }
+import picker { Alternative, UnknownCombination }
+import ./shop { downloads, mug, option, spelled }
 
 const linux_x64: List<Text> = ["Linux", "x64", "zip"]
 const linux_arm: List<Text> = ["Linux", "arm64", "zip"]
@@ -21,7 +21,7 @@ test "one combination sells out without its item's others, and the item brings i
   page.set_combinations_available([["macOS", "arm64", "installer"]], false)
   expect spelled(page.picks()) == "System=macOS Processor=arm64"
   expect page.outcome() == :sold_out("mac.dmg")
-  expect page.view().row("Processor")?.option("x64")?.label == :compatible
+  expect option(page, "Processor", "x64").label == :compatible
   page.set_available(["mac.dmg"], true)
   expect page.outcome() == :available("mac.dmg")
 }
@@ -43,7 +43,7 @@ test "a sold-out combination isn't filled in, listed, taken or opened while its 
 }
 
 test "a product with no options sells out by its empty list of values" {
-  var shop = Picker([], [Combination { item: "mug", values: [] }])
+  var shop = mug()
   shop.set_combinations_available([[]], false)
   expect shop.outcome() == :sold_out("mug")
   expect shop.restored([], []).outcome() == :sold_out("mug")

@@ -1,31 +1,28 @@
-// The catalogs that the examples share, and helpers that make them short.
+// The catalogs that the examples share, and helpers that make them short. Where a catalog takes
+// `steps`, they're picks and locks to start with, as in "lock=Size Size=S Color=Red".
 
-import picker { Choice, Combination, Picker, Row }
+import picker { Choice, Combination, Option, Picker, Row }
 
-pub fn shirts() -> Picker {
+pub fn shirts(steps: Str) -> Picker {
   rows = [
     Row { name: "Size", values: ["S", "M", "L", "XL"] },
     Row { name: "Color", values: ["Red", "Blue", "Green", "Pink"] },
     Row { name: "Sleeve", values: ["Short", "Long"] },
   ]
 
-  Picker(rows, [
-    shirt("M Red Short"),
-    shirt("S Red Short"),
-    shirt("M Red Long"),
-    shirt("S Blue Short", is_available: false),
-    shirt("M Blue Short"),
-    shirt("L Blue Long"),
-    shirt("L Green Short"),
-    shirt("S Pink Long", is_available: false),
-  ])
-}
+  combinations = [
+    garment("M-Red-Short"),
+    garment("S-Red-Short"),
+    garment("M-Red-Long"),
+    garment("S-Blue-Short", is_available: false),
+    garment("M-Blue-Short"),
+    garment("L-Blue-Long"),
+    garment("L-Green-Short"),
+    garment("S-Pink-Long", is_available: false),
+  ]
 
-fn shirt(item: Str, is_available: Bool = true) -> Combination {
-  Combination { item, values: item.words().map(word => Text(word)), is_available }
+  play(Picker(rows, combinations), steps)
 }
-
-pub fn after(steps: Str) -> Picker { play(shirts(), steps) }
 
 pub fn jeans(steps: Str) -> Picker {
   rows = [
@@ -35,22 +32,23 @@ pub fn jeans(steps: Str) -> Picker {
   ]
 
   combinations = [
-    pair("S-slim-red"),
-    pair("S-slim-green"),
-    pair("S-loose-blue"),
-    pair("M-slim-red"),
-    pair("M-slim-blue", is_available: false),
-    pair("M-loose-red"),
-    pair("M-loose-blue"),
-    pair("M-loose-green"),
-    pair("M-loose-black", is_available: false),
-    pair("L-slim-black"),
+    garment("S-slim-red"),
+    garment("S-slim-green"),
+    garment("S-loose-blue"),
+    garment("M-slim-red"),
+    garment("M-slim-blue", is_available: false),
+    garment("M-loose-red"),
+    garment("M-loose-blue"),
+    garment("M-loose-green"),
+    garment("M-loose-black", is_available: false),
+    garment("L-slim-black"),
   ]
 
   play(Picker(rows, combinations), steps)
 }
 
-fn pair(item: Str, is_available: Bool = true) -> Combination {
+// A garment's item is its values with hyphens between them.
+fn garment(item: Str, is_available: Bool = true) -> Combination {
   Combination { item, values: item.split('-').map(word => Text(word)), is_available }
 }
 
@@ -79,7 +77,20 @@ pub fn downloads(steps: Str) -> Picker {
   play(Picker(rows, combinations), steps)
 }
 
-// Takes each step in turn, as in "lock=Size Size=S Color=Red".
+// One item for both processors. The combinations aren't in the order of the row's values.
+pub fn universal_download() -> Picker {
+  Picker(
+    [Row { name: "Processor", values: ["x64", "arm64"] }],
+    [
+      Combination { item: "universal.dmg", values: ["arm64"] },
+      Combination { item: "universal.dmg", values: ["x64"] },
+    ],
+  )
+}
+
+// A product with no options.
+pub fn mug() -> Picker { Picker([], [Combination { item: "mug", values: [] }]) }
+
 fn play(take shop: Picker, steps: Str) -> Picker {
   for word in steps.words() {
     (name, rest) = word.cut('=')
@@ -88,6 +99,10 @@ fn play(take shop: Picker, steps: Str) -> Picker {
   }
 
   shop
+}
+
+pub fn option(shop: Picker, row: Str, value: Str) -> Option {
+  shop.view().row(row)?.option(value) else panic("no such option")
 }
 
 pub fn spelled(choices: [Choice]) -> Text {

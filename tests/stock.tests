@@ -1,53 +1,53 @@
 import picker { Combination, Picker, Row }
 import tasks
-import ./shop { after, spelled }
+import ./shop { option, shirts, spelled, universal_download }
 
 test "picks stay when their item sells out, and resolve again when it's back" {
-  var shop = after("Size=M Color=Red Sleeve=Long")
-  shop.set_available(["M Red Long"], false)
+  var shop = shirts("Size=M Color=Red Sleeve=Long")
+  shop.set_available(["M-Red-Long"], false)
   expect spelled(shop.picks()) == "Size=M Color=Red Sleeve=Long"
-  expect shop.outcome() == :sold_out("M Red Long")
-  shop.set_available(["M Red Long"], true)
-  expect shop.outcome() == :available("M Red Long")
+  expect shop.outcome() == :sold_out("M-Red-Long")
+  shop.set_available(["M-Red-Long"], true)
+  expect shop.outcome() == :available("M-Red-Long")
 }
 
 test "a session is restored in full, even if its item has sold out since" {
-  saved = after("Sleeve=Long Size=M Color=Red").picks()
-  var shop = after("")
-  shop.set_available(["M Red Long"], false)
+  saved = shirts("Sleeve=Long Size=M Color=Red").picks()
+  var shop = shirts("")
+  shop.set_available(["M-Red-Long"], false)
   for choice in saved { shop.pick(choice.row, choice.value) }
   expect shop.picks() == saved
-  expect shop.outcome() == :sold_out("M Red Long")
+  expect shop.outcome() == :sold_out("M-Red-Long")
 }
 
 test "an automatic choice is withdrawn when a restock gives its row another possibility" {
-  var shop = after("Color=Blue Sleeve=Short")
+  var shop = shirts("Color=Blue Sleeve=Short")
   expect shop.view().rows[0].selected == :automatic("M")
-  shop.set_available(["S Blue Short"], true)
+  shop.set_available(["S-Blue-Short"], true)
   expect shop.view().rows[0].selected == :empty
   expect shop.outcome() == :undecided
 }
 
 test "a change of stock can move an automatic choice, and so resolve another item" {
-  var shop = after("Color=Blue Sleeve=Short")
-  var confirmed = after("Color=Blue Sleeve=Short Size=M")
-  expect shop.outcome() == :available("M Blue Short")
+  var shop = shirts("Color=Blue Sleeve=Short")
+  var confirmed = shirts("Color=Blue Sleeve=Short Size=M")
+  expect shop.outcome() == :available("M-Blue-Short")
   swap_blue_stock(edit shop)
   swap_blue_stock(edit confirmed)
-  expect shop.outcome() == :available("S Blue Short")
-  expect confirmed.outcome() == :sold_out("M Blue Short")
+  expect shop.outcome() == :available("S-Blue-Short")
+  expect confirmed.outcome() == :sold_out("M-Blue-Short")
 }
 
 fn swap_blue_stock(edit shop: Picker) {
-  shop.set_available(["S Blue Short"], true)
-  shop.set_available(["M Blue Short"], false)
+  shop.set_available(["S-Blue-Short"], true)
+  shop.set_available(["M-Blue-Short"], false)
 }
 
 test "a click follows the stock as it is now, and not an older preview" {
-  var shop = after("Color=Blue Sleeve=Short")
-  large = shop.view().row("Size")?.option("L") else panic("no such option")
+  var shop = shirts("Color=Blue Sleeve=Short")
+  large = option(shop, "Size", "L")
   expect spelled(large.gives_up()) == "Color=Blue"
-  shop.set_available(["L Green Short"], false)
+  shop.set_available(["L-Green-Short"], false)
   shop.pick("Size", "L")
   expect spelled(shop.picks()) == "Color=Blue Size=L"
 }
@@ -65,46 +65,39 @@ test "every value can be labeled sold out while something is available, until a 
   shop.pick("Color", "Red")
   expect shop.view().rows.all(row => row.options.all(option => option.label == :sold_out))
   shop.clear("Color")
-  expect shop.view().row("Size")?.option("M")?.label == :compatible
+  expect option(shop, "Size", "M").label == :compatible
 }
 
 test "an unknown item is refused, and the others are left as they were" {
-  var shop = after("Color=Green")
-  expect shop.set_available(["L Green Short", "hat"], false) fails :item("hat")
-  expect shop.outcome() == :available("L Green Short")
+  var shop = shirts("Color=Green")
+  expect shop.set_available(["L-Green-Short", "hat"], false) fails :item("hat")
+  expect shop.outcome() == :available("L-Green-Short")
 }
 
 test "combinations that share an item sell out together" {
-  var downloads = Picker(
-    [Row { name: "Processor", values: ["x64", "arm64"] }],
-    [
-      Combination { item: "universal.dmg", values: ["x64"] },
-      Combination { item: "universal.dmg", values: ["arm64"] },
-    ],
-  )
-
-  expect downloads.outcome() == :undecided
-  downloads.set_available(["universal.dmg"], false)
-  expect downloads.view().rows[0].options.map(option => option.label) == [:sold_out, :sold_out]
+  var page = universal_download()
+  expect page.outcome() == :undecided
+  page.set_available(["universal.dmg"], false)
+  expect page.view().rows[0].options.map(option => option.label) == [:sold_out, :sold_out]
 }
 
 test "a copy keeps its own stock" {
-  original = after("Color=Green")
+  original = shirts("Color=Green")
   var other = copy original
-  other.set_available(["L Green Short"], false)
-  expect other.outcome() == :sold_out("L Green Short")
-  expect original.outcome() == :available("L Green Short")
+  other.set_available(["L-Green-Short"], false)
+  expect other.outcome() == :sold_out("L-Green-Short")
+  expect original.outcome() == :available("L-Green-Short")
 }
 
 test "copies that share a catalog can pick and sell out at the same time" {
-  original = after("Size=M Sleeve=Short")
+  original = shirts("Size=M Sleeve=Short")
   outcomes = tasks.map(["Red", "Blue"], color => {
     var own = copy original
-    own.set_available(["M {color} Short"], false)
+    own.set_available(["M-{color}-Short"], false)
     own.pick("Color", "Red")
     own.outcome()
   })
 
-  expect outcomes == [:sold_out("M Red Short"), :available("M Red Short")]
-  expect original.view() == after("Size=M Sleeve=Short").view()
+  expect outcomes == [:sold_out("M-Red-Short"), :available("M-Red-Short")]
+  expect original.view() == shirts("Size=M Sleeve=Short").view()
 }
