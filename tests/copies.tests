@@ -1,7 +1,47 @@
 import picker { Choice, Combination, Outcome, Picker, Row }
 import sim
 import tasks
-import ./shop { downloads }
+import ./shop { downloads, jeans, shirts }
+
+test "a copy keeps its own locks" {
+  original = jeans("lock=Size")
+  var other = copy original
+  other.unlock("Size")
+  expect other.locks().is_empty()
+  expect original.locks() == ["Size"]
+}
+
+test "a copy keeps its own stock" {
+  original = shirts("Color=Green")
+  var other = copy original
+  other.set_available(["L-Green-Short"], false)
+  expect other.outcome() == :sold_out("L-Green-Short")
+  expect original.outcome() == :available("L-Green-Short")
+}
+
+test "a restored copy starts with the first picker's stock, and then has its own" {
+  var first = downloads("")
+  first.set_combinations_available([["Linux", "x64", "zip"]], false)
+  var own = first.restored([Choice { row: "System", value: "Linux" }], [])
+  expect own.outcome() == :available("portable.zip")
+  own.set_combinations_available([["Linux", "x64", "zip"]], true)
+  expect own.outcome() == :undecided
+  first.pick("System", "Linux")
+  expect first.outcome() == :available("portable.zip")
+}
+
+test "copies that share a catalog can pick and sell out at the same time" {
+  original = shirts("Size=M Sleeve=Short")
+  outcomes = tasks.map(["Red", "Blue"], color => {
+    var own = copy original
+    own.set_available(["M-{color}-Short"], false)
+    own.pick("Color", "Red")
+    own.outcome()
+  })
+
+  expect outcomes == [:sold_out("M-Red-Short"), :available("M-Red-Short")]
+  expect original.view() == shirts("Size=M Sleeve=Short").view()
+}
 
 // Five rows of ten values, with the first `count` of their combinations, each its own item.
 fn grid(count: Size) -> Picker {
@@ -16,6 +56,19 @@ fn values_of(item: Str) -> List<Text> { item.char_list().map(digit => "{digit}")
 fn outcome_for(take shop: Picker, item: Str) -> Outcome {
   shop.open_item(item)
   shop.outcome()
+}
+
+test "copies can be restored and change their stock at the same time" {
+  first = grid(10)
+  items = List.filled_by(4, at => at.zero_pad(5))
+  seen = tasks.map(items, item => {
+    var own = first.restored([Choice { row: "row 0", value: "0" }], ["row 0"])
+    own.set_combinations_available([values_of(item)], false)
+    items.filter(other => outcome_for(own, other) == :sold_out(other))
+  })
+
+  for at, item in items { expect seen[at] == [item] }
+  expect first.view() == grid(10).view()
 }
 
 test "1,000 copies of 100,000 combinations, each with a lock, take less than 20 MB" {
@@ -74,28 +127,4 @@ fn use_copy(edit own: Picker, use: Use) {
 test "a copy costs no more on a larger catalog, if it's restored or its stock stays the same" {
   use = each(Use.all)
   expect cost_with(5000, use) == cost_with(500, use)
-}
-
-test "a restored copy starts with the first picker's stock, and then has its own" {
-  var first = downloads("")
-  first.set_combinations_available([["Linux", "x64", "zip"]], false)
-  var own = first.restored([Choice { row: "System", value: "Linux" }], [])
-  expect own.outcome() == :available("portable.zip")
-  own.set_combinations_available([["Linux", "x64", "zip"]], true)
-  expect own.outcome() == :undecided
-  first.pick("System", "Linux")
-  expect first.outcome() == :available("portable.zip")
-}
-
-test "copies can be restored and change their stock at the same time" {
-  first = grid(10)
-  items = List.filled_by(4, at => at.zero_pad(5))
-  seen = tasks.map(items, item => {
-    var own = first.restored([Choice { row: "row 0", value: "0" }], ["row 0"])
-    own.set_combinations_available([values_of(item)], false)
-    items.filter(other => outcome_for(own, other) == :sold_out(other))
-  })
-
-  for at, item in items { expect seen[at] == [item] }
-  expect first.view() == grid(10).view()
 }

@@ -31,23 +31,3 @@ test "a locked pick can be cleared, alone or with the others, and its lock stays
   expect shop.picks().is_empty()
   expect shop.locks() == ["Size", "Fit"]
 }
-
-test "locks and picks are restored in either order, even if the item has sold out since" {
-  var saved = jeans("lock=Size lock=Color Size=M Fit=loose Color=black"), shop = jeans("")
-  saved.set_available(["M-loose-black"], true)
-  locked_first = each(0..=2)
-  for row in saved.locks()[..locked_first] { shop.lock(row) }
-  for choice in saved.picks() { shop.pick(choice.row, choice.value) }
-  for row in saved.locks()[locked_first..] { shop.lock(row) }
-  expect shop.locks() == ["Size", "Color"]
-  expect spelled(shop.picks()) == "Size=M Fit=loose Color=black"
-  expect shop.outcome() == :sold_out("M-loose-black")
-}
-
-test "a copy keeps its own locks" {
-  original = jeans("lock=Size")
-  var other = copy original
-  other.unlock("Size")
-  expect other.locks().is_empty()
-  expect original.locks() == ["Size"]
-}

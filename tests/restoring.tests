@@ -1,5 +1,5 @@
 import picker { Blocked, Choice, Combination, ConflictingPicks, Picker, Row }
-import ./shop { jeans, spelled }
+import ./shop { jeans, shirts, spelled }
 
 const small = Choice { row: "Size", value: "S" }
 const large = Choice { row: "Size", value: "L" }
@@ -120,4 +120,26 @@ test "a cart with no picks is restored, even if there are no combinations" {
 
 test "a refusal says that the picks conflict" {
   expect ConflictingPicks {}.text() == "the saved picks don't exist together"
+}
+
+// README.md warns against picking one by one, but on the same catalog it has to work.
+test "picking a session's values one by one keeps them all, even if its item has sold out since" {
+  saved = shirts("Sleeve=Long Size=M Color=Red").picks()
+  var shop = shirts("")
+  shop.set_available(["M-Red-Long"], false)
+  for choice in saved { shop.pick(choice.row, choice.value) }
+  expect shop.picks() == saved
+  expect shop.outcome() == :sold_out("M-Red-Long")
+}
+
+test "a session's rows can be locked before or after its values are picked one by one" {
+  var saved = jeans("lock=Size lock=Color Size=M Fit=loose Color=black"), shop = jeans("")
+  saved.set_available(["M-loose-black"], true)
+  locked_first = each(0..=2)
+  for row in saved.locks()[..locked_first] { shop.lock(row) }
+  for choice in saved.picks() { shop.pick(choice.row, choice.value) }
+  for row in saved.locks()[locked_first..] { shop.lock(row) }
+  expect shop.locks() == ["Size", "Color"]
+  expect spelled(shop.picks()) == "Size=M Fit=loose Color=black"
+  expect shop.outcome() == :sold_out("M-loose-black")
 }
