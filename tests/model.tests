@@ -25,8 +25,14 @@ fn Model.can_get(self, choices: [Choice]) -> Bool {
 
 pub fn Model.exists(self, choices: [Choice]) -> Bool { not @having(choices).is_empty() }
 
+pub fn Model.locked(self) -> List<Choice> { @picks.filter(pick => @locks.has(pick.row)) }
+
 fn Model.locked_beside(self, clicked: Choice) -> List<Choice> {
-  @picks.filter(pick => pick.row != clicked.row and @locks.has(pick.row))
+  @locked().filter(pick => pick.row != clicked.row)
+}
+
+pub fn Model.choices_of(self, values: [Text]) -> List<Choice> {
+  List.filled_by(values.size, at => Choice { row: @rows[at].name, value: values[at] })
 }
 
 pub fn Model.by_row(self, choices: [Choice]) -> List<Choice> {
