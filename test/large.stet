@@ -18,87 +18,60 @@ fn run_shape(row_count: Size, value_count: Size, count: Size) {
   combinations = random_combinations(rows, count)
   Console.print("{count} combinations, {row_count} rows of {value_count} values")
 
-  var start = Clock.monotonic()
   var shop = Picker(rows, combinations)
-  report("new", edit start)
-  _ = shop.view()
-  report("first view", edit start)
+  time("new", () => { _ = Picker(rows, combinations) })
+  time("view with no picks", () => { _ = shop.view() })
 
   // Picking one combination over another makes many of the clicks conflict.
-  for wanted in combinations[..2] {
-    for at, row in rows { shop.pick(row.name, wanted.values[at]) }
-    if shop.outcome() != :available(wanted.item) { panic("{wanted.item} wasn't resolved") }
-  }
-
-  report("{2 * row_count} picks", edit start)
-  _ = shop.view()
-  report("last view", edit start)
-  run_alternatives(shop, count, edit start)
-  run_locks(shop, rows, edit start)
-  run_restoring(shop, rows, combinations[count - 1], edit start)
-  run_copies(shop, rows)
-  run_opening(rows, combinations)
-  start = Clock.monotonic()
-  shop.set_available(combinations.map(combination => combination.item), false)
-  report("selling out", edit start)
-  if shop.outcome() != :sold_out(combinations[1].item) { panic("the item didn't sell out") }
-  run_restocking(shop, combinations)
-}
-
-fn run_alternatives(take shop: Picker, count: Size, edit start: MonotonicTime) {
-  for_ten = best_time(() => { _ = shop.alternatives(10) })
-  for_view = best_time(() => { _ = shop.view() })
-  Console.print("  ten alternatives: {for_ten.ms()} ms")
-  if for_ten > for_view { panic("ten alternatives took longer than a view") }
-
-  start = Clock.monotonic()
-  all = shop.alternatives(count)
-  report("all alternatives", edit start)
-  if all.size != count { panic("an alternative was left out") }
-  furthest = all[count - 1]
-  shop.take_combination(furthest.values)
-  report("taking one", edit start)
-  if shop.outcome() != :available(furthest.item) { panic("{furthest.item} wasn't taken") }
-}
-
-fn run_locks(take shop: Picker, rows: [Row], edit start: MonotonicTime) {
-  for lock_count in [1, rows.size] {
-    for row in rows[..lock_count] { shop.lock(row.name) }
-    _ = shop.view()
-    report("view with {lock_count} locked", edit start)
-  }
-}
-
-fn run_restoring(shop: Picker, rows: [Row], wanted: Combination, edit start: MonotonicTime) {
-  picks = List.filled_by(rows.size, at => Choice { row: rows[at].name, value: wanted.values[at] })
-  cart = shop.restored(picks, rows.map(row => row.name))
-  report("restoring", edit start)
-  if cart.outcome() != :available(wanted.item) { panic("{wanted.item} wasn't restored") }
-}
-
-fn run_copies(shop: Picker, rows: [Row]) {
-  for_copies = best_time(() => {
-    var copies = List.filled_by(1000, _ => copy shop)
-    for edit own in copies {
-      own.lock(rows[0].name) catch _ { panic("the row wasn't locked") }
+  time("{2 * row_count} picks", () => {
+    for wanted in combinations[..2] {
+      for at, row in rows { shop.pick(row.name, wanted.values[at]) }
+      expect_resolved(shop, wanted.item)
     }
   })
 
-  for_view = best_time(() => { _ = shop.view() })
-  Console.print("  1,000 copies: {for_copies.micros()} us")
-  if for_copies > for_view { panic("1,000 copies took longer than a view") }
+  run_alternatives(shop, count)
+  run_locks(shop, rows)
+  run_restoring(shop, rows, combinations[count - 1])
+  run_copies(shop, rows)
+  run_opening(rows, combinations)
+  run_stock(shop, combinations, combinations[1].item)
 }
 
-fn run_restocking(shop: Picker, combinations: [Combination]) {
-  all = combinations.map(combination => combination.values)
-  for_all = best_time(() => {
+fn run_alternatives(shop: Picker, count: Size) {
+  expect_no_slower_than_view(shop, time("ten alternatives", () => { _ = shop.alternatives(10) }))
+  time("all alternatives", () => { _ = shop.alternatives(count) })
+  all = shop.alternatives(count)
+  if all.size != count { panic("an alternative was left out") }
+  furthest = all[count - 1]
+  time("taking one", () => {
     var own = copy shop
-    own.set_combinations_available(all, true) catch _ { panic("a combination was unknown") }
-    if own.outcome() is not :available(_) { panic("the item wasn't restocked") }
+    own.take_combination(furthest.values)
+    expect_resolved(own, furthest.item)
+  })
+}
+
+fn run_locks(take shop: Picker, rows: [Row]) {
+  for lock_count in [1, rows.size] {
+    for row in rows[..lock_count] { shop.lock(row.name) }
+    time("view with {lock_count} locked", () => { _ = shop.view() })
+  }
+}
+
+fn run_restoring(shop: Picker, rows: [Row], wanted: Combination) {
+  picks = List.filled_by(rows.size, at => Choice { row: rows[at].name, value: wanted.values[at] })
+  locks = rows.map(row => row.name)
+  time("restoring", () => { _ = shop.restored(picks, locks) })
+  expect_resolved(shop.restored(picks, locks), wanted.item)
+}
+
+fn run_copies(shop: Picker, rows: [Row]) {
+  for_copies = time("1,000 copies", () => {
+    var copies = List.filled_by(1000, _ => copy shop)
+    for edit own in copies { own.lock(rows[0].name) }
   })
 
-  Console.print("  restocking all by their values: {for_all.ms()} ms")
-  if for_all > 1s { panic("restocking took over a second") }
+  expect_no_slower_than_view(shop, for_copies)
 }
 
 // Opening has the most to rank when every combination is the same item, and every row is picked.
@@ -111,25 +84,54 @@ fn run_opening(rows: [Row], combinations: [Combination]) {
 
 fn time_opening(kind: Str, take shop: Picker, wanted: Combination) {
   shop.take_combination(wanted.values)
-  for_opening = best_time(() => {
-    shop.open_item(wanted.item) catch _ { panic("{wanted.item} didn't open") }
-  })
-
-  for_view = best_time(() => { _ = shop.view() })
-  Console.print("  opening {kind}: {for_opening.ms()} ms, and a view: {for_view.ms()} ms")
-  if for_opening > for_view { panic("opening took longer than a view") }
-  if shop.outcome() != :available(wanted.item) { panic("{wanted.item} wasn't resolved") }
+  for_opening = time("opening {kind}", () => shop.open_item(wanted.item))
+  expect_no_slower_than_view(shop, for_opening)
+  expect_resolved(shop, wanted.item)
 }
 
-// Takes the best of three runs, so that a pause on a busy machine can't decide a comparison.
-fn best_time(work: fn()) -> Duration {
-  times = List.filled_by(3, _ => {
-    start = Clock.monotonic()
-    work()
-    Clock.monotonic() - start
+// Each run starts from a new copy, so that it has the whole catalog to change.
+fn run_stock(shop: Picker, combinations: [Combination], picked_item: Str) {
+  items = combinations.map(combination => combination.item)
+  var sold_out = copy shop
+  time("selling out all by their items", () => {
+    sold_out = copy shop
+    sold_out.set_available(items, false)
   })
 
-  times.sorted()[0]
+  if sold_out.outcome() != :sold_out(picked_item) { panic("the item didn't sell out") }
+  all = combinations.map(combination => combination.values)
+  for_restocking = time("restocking all by their values", () => {
+    var own = copy sold_out
+    own.set_combinations_available(all, true)
+    expect_resolved(own, picked_item)
+  })
+
+  if for_restocking > 1s { panic("restocking took over a second") }
+}
+
+// Prints and returns the best of three runs, so that a pause on a busy machine can't decide a
+// comparison. Every run has to be within the step limit.
+fn time<E>(step: Str, work: fn() fails E) -> ignorable Duration fails E {
+  var best = step_limit
+  for _ in 0..3 {
+    start = Clock.monotonic()
+    work()
+    elapsed = Clock.monotonic() - start
+    if elapsed > step_limit { panic("{step} took too long: {elapsed}") }
+    best = min(best, elapsed)
+  }
+
+  Console.print("  {step}: {(best.float_seconds() * 1000.0).to_fixed(1)} ms")
+  best
+}
+
+fn expect_no_slower_than_view(shop: Picker, elapsed: Duration) {
+  for_view = time("  against a view", () => { _ = shop.view() })
+  if elapsed > for_view { panic("that step took longer than a view") }
+}
+
+fn expect_resolved(shop: Picker, item: Str) {
+  if shop.outcome() != :available(item) { panic("{item} wasn't resolved") }
 }
 
 fn random_combinations(rows: [Row], count: Size) -> List<Combination> {
@@ -140,11 +142,4 @@ fn random_combinations(rows: [Row], count: Size) -> List<Combination> {
 
   all = seen.keys()
   List.filled_by(count, at => Combination { item: "item {at}", values: all[at] })
-}
-
-fn report(step: Str, edit start: MonotonicTime) {
-  elapsed = Clock.monotonic() - start
-  Console.print("  {step}: {elapsed.ms()} ms")
-  if elapsed > step_limit { panic("that step took too long") }
-  start = Clock.monotonic()
 }
