@@ -1,11 +1,12 @@
-// Finds what's in stock with the locked picks, closest first, and the picks that taking it leaves.
+// Finds what's in stock with the locked picks, closest first.
 
 part proofs/alternatives
 
-import ./catalog { Choice, Listing, Locks, Pick, Row, in_row_order, named_by_row }
-import ./click
-import ./repair { is_as_close, is_closer, lost_by, missing_from }
-import ./selection { matches }
+import ./catalog { Choice, Listing, Row }
+import ./pick_lists {
+  Locks, Pick, in_row_order, lost_by, matches, missing_from, named_by_row, only_locked,
+}
+import ./repair { is_as_close, is_closer }
 
 // An available combination, and the picks that taking it would give up, in the rows' order.
 pub data Alternative { item: Text, values: List<Text>, gives_up: List<Choice> }
@@ -33,7 +34,7 @@ fn best_positions(listings: [Listing], picks: [Pick], locks: Locks, limit: Size)
   claim is_right_order(result, listings, picks, locks, limit)
 
   if limit == 0 { return [] }
-  locked = picks.filter(pick => locks.has(pick.row))
+  locked = only_locked(picks, locks)
   proof ranking_is_total(listings, picks)
   var shortlist = List<Size>()
   var to_beat: Size? = none
@@ -86,15 +87,6 @@ fn is_before(a: Size, b: Size, listings: [Listing], picks: [Pick]) -> Bool {
   } else {
     is_closer(listings[a], listings[b], picks)
   }
-}
-
-// Returns the picks after the target is taken whole.
-pub fn picks_for(target: Listing, picks: [Pick]) -> List<Pick> {
-  claim result == after_taking(target, picks)
-
-  all = List.filled_by(target.values.size, row => Pick { row, value: target.values[row] })
-  prove all == as_picks(target)
-  picks.filter(pick => pick.is_in(target)) + all.filter(pick => not picks.has(pick))
 }
 
 // The claims are written in terms of these definitions, which are never compiled.
@@ -162,13 +154,4 @@ pub spec fn are_right_alternatives(
       and found.size == order.size
       and every place, at in order { stands_for(found[place], listings[at], rows, picks) }
   }
-}
-
-// The picks that the target shares keep their age, and its other values follow in the rows' order.
-pub spec fn after_taking(target: Listing, picks: [Pick]) -> [Pick] {
-  click.kept_by(target, picks) + as_picks(target).filter(pick => not picks.has(pick))
-}
-
-pub spec fn as_picks(target: Listing) -> [Pick] {
-  range_list(0, target.values.size).map(row => Pick { row, value: target.values[row] })
 }

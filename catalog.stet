@@ -32,34 +32,6 @@ pub fn set_stock(
 // A value in a row, by name.
 pub data Choice { row: Text, value: Text }
 
-// A value that a person picked, in the row at this position. Lists of picks run oldest to newest.
-pub data Pick { row: Size, value: Text }
-
-pub fn Pick.is_in(self, listing: Listing) -> Bool {
-  claim result == (@row < listing.values.size and listing.values[@row] == @value)
-
-  listing.values.get(@row) == @value
-}
-
-// Names the picks for a screen, which lists them by row and not by age.
-pub fn in_row_order(picks: [Pick], rows: [Row]) -> List<Choice> {
-  claim result == named_by_row(picks, rows, rows.size)
-
-  var choices = List<Choice>()
-  for at, row in rows {
-    // `choices` has the picks of the earlier rows.
-    invariant choices == named_by_row(picks, rows, at)
-
-    in_row = picks.filter(pick => pick.row == at)
-    choices.append(in_row.map(pick => Choice { row: row.name, value: pick.value }))
-  }
-
-  choices
-}
-
-// The positions of the rows that are locked.
-pub type Locks = Set<Size>
-
 // Why a catalog was refused. A number is a position in the list of combinations, from 0.
 pub type CatalogError =
   | repeated_row(Text)
@@ -151,15 +123,6 @@ fn check_combinations(rows: [Row], listed: [Set<Text>], combinations: [Combinati
 
 // The claims are written in terms of these definitions, which are never compiled.
 
-// The picks in the first `count` rows, by name and in the rows' order.
-pub spec fn named_by_row(picks: [Pick], rows: [Row], count: Int) -> [Choice] {
-  range_list(0, count).flat_map(row => {
-    picks
-      .filter(pick => pick.row == row)
-      .map(pick => Choice { row: rows[row].name, value: pick.value })
-  })
-}
-
 pub spec fn is_valid(rows: [Row], combinations: [Combination]) -> Bool {
   are_unambiguous(rows) and are_valid_combinations(rows, combinations)
 }
@@ -197,12 +160,4 @@ pub spec fn is_real_fault(error: CatalogError, rows: [Row], combinations: [Combi
 
 pub spec fn is_listed_twice(choice: Choice, row: Row) -> Bool {
   row.name == choice.row and row.values.count(value => value == choice.value) > 1
-}
-
-pub proof fn just_the_picks_are_named(picks: [Pick], rows: [Row]) {
-  claim every choice: Choice {
-    named_by_row(picks, rows, rows.size).has(choice) == any row, named in rows {
-      named.name == choice.row and picks.has(Pick { row, value: choice.value })
-    }
-  }
 }

@@ -1,8 +1,12 @@
 // Decides how a value is labeled, and which picks are left after a click on it.
 
-import ./catalog { Listing, Locks, Pick }
-import ./repair { closest, is_as_close, lost_by, missing_from }
-import ./selection { has_all, is_one_per_row, matches, prefer_available }
+import ./catalog { Listing }
+import ./pick_lists {
+  Locks, Pick, has_all, in_locked_rows, in_other_rows, is_one_per_row, kept_by, lost_by, matches,
+  missing_from, only_locked, shared_with,
+}
+import ./repair { closest, is_as_close }
+import ./selection { prefer_available }
 
 // What a value means together with the picks in the other rows:
 // - `compatible`: they lead to an available combination.
@@ -34,7 +38,7 @@ pub fn click(offers: [Listing], picks: [Pick], locks: Locks, clicked: Pick) -> C
     return Click { label: :sold_out, picks: others + [clicked] }
   }
 
-  locked = others.filter(pick => locks.has(pick.row))
+  locked = only_locked(others, locks)
   allowed = offers.filter(offer => matches(offer, locked))
   prove allowed.is_empty() == is_blocked(offers, picks, locks, clicked)
   if allowed.is_empty() {
@@ -45,10 +49,9 @@ pub fn click(offers: [Listing], picks: [Pick], locks: Locks, clicked: Pick) -> C
 
   target = best_target(allowed, others)
   prove offers.has(target) and is_best_target(target, offers, others, locked, clicked)
-  prove others.filter(pick => pick.is_in(target)) == kept_by(target, others)
   Click {
     label: if target.is_available { :conflict } else { :sold_out },
-    picks: others.filter(pick => pick.is_in(target)) + [clicked],
+    picks: shared_with(target, others) + [clicked],
   }
 }
 
@@ -66,14 +69,6 @@ fn best_target(offers: [Listing], picks: [Pick]) -> Listing {
 }
 
 // The claims are written in terms of these definitions, which are never compiled.
-
-pub spec fn in_other_rows(picks: [Pick], row: Size) -> [Pick] {
-  picks.filter(pick => pick.row != row)
-}
-
-pub spec fn in_locked_rows(picks: [Pick], locks: Locks) -> [Pick] {
-  picks.filter(pick => locks.has(pick.row))
-}
 
 pub spec fn exists_with(listings: [Listing], others: [Pick], clicked: Pick) -> Bool {
   any listing in listings { clicked.is_in(listing) and has_all(listing, others) }
@@ -165,10 +160,6 @@ pub spec fn is_best_target(
   is_target(best, listings, staying, clicked) and every rival in listings {
     if is_target(rival, listings, staying, clicked) { is_as_close(best, rival, wanted) }
   }
-}
-
-pub spec fn kept_by(target: Listing, picks: [Pick]) -> [Pick] {
-  picks.filter(pick => pick.is_in(target))
 }
 
 // The listings that lack the clicked value make no difference, so a caller can leave them out.

@@ -47,10 +47,10 @@ fn click_labeled(edit shop: Picker, row: Size, value: Text, label: Label) {
       == every pick in old shop.picked { pick.row == row or shop.picked.has(pick) }
   }
 
-  spec others = click.in_other_rows(shop.picked, row)
+  spec others = in_other_rows(shop.picked, row)
   shop.pick(shop.rows[row].name, value)
   prove shop.picked.has(Pick { row, value })
-  prove every pick in click.in_locked_rows(others, shop.locked) { shop.picked.has(pick) }
+  prove every pick in in_locked_rows(others, shop.locked) { shop.picked.has(pick) }
   prove if every pick in others { shop.picked.has(pick) } {
     click.exists_with(shop.listings, others, Pick { row, value })
   }
@@ -115,8 +115,8 @@ fn restore(edit shop: Picker, saved: Picker) {
     invariant shop.picked == saved.picked[..age]
 
     spec next = saved.picked[age]
-    proof selection.rows_differ(saved.picked)
-    prove click.in_other_rows(shop.picked, next.row) == shop.picked
+    proof pick_lists.rows_differ(saved.picked)
+    prove in_other_rows(shop.picked, next.row) == shop.picked
     prove click.exists_with(shop.listings, shop.picked, next)
     shop.pick(choice.row, choice.value)
   }
@@ -144,11 +144,11 @@ internal proof fn no_pick_is_lost_needlessly(
     if pick.row != clicked.row and shop.locked.has(pick.row) { pick.is_in(rival) }
   }
 
-  spec others = click.in_other_rows(shop.picked, clicked.row)
+  spec others = in_other_rows(shop.picked, clicked.row)
 
   claim after.size >= others.count(pick => pick.is_in(rival)) + 1
 
-  prove has_all(rival, click.in_locked_rows(others, shop.locked))
+  prove has_all(rival, in_locked_rows(others, shop.locked))
 }
 
 // Nobody is told of an item that differs from what the rows show, or is misled about its stock.

@@ -19,7 +19,7 @@ fn click_blocked(edit shop: Picker, row: Size, option: Option) {
   blockers = shop.click_on(shop.rows[row].name, option.value).blocked_by
   prove every named: List<Choice> {
     if names_the_blockers(named, shop.rows, shop.listings, picks, shop.locked, clicked) {
-      named == catalog.named_by_row(blockers, shop.rows, shop.rows.size)
+      named == named_by_row(blockers, shop.rows, shop.rows.size)
     }
   } by {
     view.named_blockers_are(blockers, named, shop.rows, shop.listings, picks, shop.locked, clicked)
@@ -39,11 +39,11 @@ internal proof fn unlocking_unblocks(shop: Picker, clicked: Pick, named: [Choice
 
   prove every blockers: List<Pick> {
     if click.are_in_the_way(blockers, shop.listings, shop.picked, shop.locked, clicked)
-        and named == catalog.named_by_row(blockers, shop.rows, shop.rows.size) {
+        and named == named_by_row(blockers, shop.rows, shop.rows.size) {
       not is_blocked(shop.listings, shop.picked, left, clicked)
     }
   } by {
-    catalog.just_the_picks_are_named(blockers, shop.rows)
+    pick_lists.just_the_picks_are_named(blockers, shop.rows)
     prove every pick in shop.picked { pick.row < shop.rows.size }
     prove every pick in shop.picked {
       if blockers.has(pick) {
@@ -55,8 +55,8 @@ internal proof fn unlocking_unblocks(shop: Picker, clicked: Pick, named: [Choice
       if left.has(pick.row) { shop.locked.has(pick.row) and not blockers.has(pick) }
     }
 
-    prove every pick in click.in_locked_rows(click.in_other_rows(shop.picked, clicked.row), left) {
-      click.in_locked_rows(click.in_other_rows(shop.picked, clicked.row), shop.locked).has(pick)
+    prove every pick in in_locked_rows(in_other_rows(shop.picked, clicked.row), left) {
+      in_locked_rows(in_other_rows(shop.picked, clicked.row), shop.locked).has(pick)
         and not blockers.has(pick)
     }
   }
@@ -102,9 +102,9 @@ fn take_listed(
     and alternatives.qualifies(shop.listings[at], picks, shop.locked)
     and alternatives.stands_for(chosen, shop.listings[at], shop.rows, picks)
   spec target = shop.listings[at]
-  prove lost_by(target, click.in_locked_rows(picks, shop.locked)).size == 0
-  proof alternatives.taking_picks_each_row(target, picks)
-  proof catalog.just_the_picks_are_named(lost_by(target, picks), shop.rows)
+  prove lost_by(target, in_locked_rows(picks, shop.locked)).size == 0
+  proof taking.taking_picks_each_row(target, picks)
+  proof pick_lists.just_the_picks_are_named(lost_by(target, picks), shop.rows)
   shop.take_combination(chosen.values)
   prove shop.picked == after_taking(target, picks)
   prove every listing in shop.listings {

@@ -1,8 +1,8 @@
 // Chooses which of an item's combinations to open.
 
-import ./catalog { Listing, Pick }
+import ./catalog { Listing }
+import ./pick_lists { Pick, has_all, matches }
 import ./repair { is_as_close, is_closer }
-import ./selection { has_all, matches }
 
 // Returns the position of the item's best listing that has the `staying` picks. An available one
 // comes first, then the closest to the `wanted` picks, and then the earliest. A whole catalog may

@@ -5,7 +5,7 @@ part of picker
 
 // Opens any item at all, and returns the view that the person sees next.
 fn follow_link(edit shop: Picker, item: Str) -> View {
-  spec locked = click.in_locked_rows(old shop.picked, old shop.locked)
+  spec locked = in_locked_rows(old shop.picked, old shop.locked)
 
   // Only a locked pick can keep an item in the catalog from opening, and none is ever lost.
   claim succeeds
@@ -38,7 +38,7 @@ fn follow_link(edit shop: Picker, item: Str) -> View {
   shop.open_item(item)
   spec target = shop.listings[at]
   prove shop.picked == after_taking(target, picks)
-  proof alternatives.taking_picks_each_row(target, picks)
+  proof taking.taking_picks_each_row(target, picks)
   shown = shop.view()
   proof selection.picks_are_shown(selection_in(shown), shop.listings, shop.picked)
   proof what_is_shown_is_the_item(shop, shown, target)
@@ -49,18 +49,18 @@ fn follow_link(edit shop: Picker, item: Str) -> View {
 fn follow_link_twice(edit shop: Picker, item: Str) -> Picker {
   // The second call is never refused, and changes nothing.
   claim succeeds
-    == opening.exists_with(shop.listings, item, click.in_locked_rows(old shop.picked, shop.locked))
+    == opening.exists_with(shop.listings, item, in_locked_rows(old shop.picked, shop.locked))
   claim if succeeds { identical(shop, result) }
 
   spec picks = shop.picked
-  spec locked = click.in_locked_rows(picks, shop.locked)
+  spec locked = in_locked_rows(picks, shop.locked)
   spec at = find_best(shop.listings, item, picks, locked) else 0
   shop.open_item(item)
   spec target = shop.listings[at]
   prove shop.picked == after_taking(target, picks)
-  proof alternatives.taking_picks_each_row(target, picks)
+  proof taking.taking_picks_each_row(target, picks)
   between = copy shop
-  spec locked_now = click.in_locked_rows(between.picked, shop.locked)
+  spec locked_now = in_locked_rows(between.picked, shop.locked)
   prove opening.is_candidate(target, item, locked_now)
   prove every pick in locked { locked_now.has(pick) }
   spec again = find_best(shop.listings, item, between.picked, locked_now) else 0
@@ -70,8 +70,8 @@ fn follow_link_twice(edit shop: Picker, item: Str) -> Picker {
   prove repair.is_as_close(second, target, between.picked)
   prove has_all(second, between.picked)
   prove second.values == target.values
-  prove click.kept_by(second, between.picked) == between.picked
-  prove alternatives.as_picks(second).filter(pick => not between.picked.has(pick)).size == 0
+  prove kept_by(second, between.picked) == between.picked
+  prove taking.as_picks(second).filter(pick => not between.picked.has(pick)).size == 0
   between
 }
 
@@ -89,14 +89,14 @@ fn follow_blocked_link(edit shop: Picker, item: Str) {
     }
   }
 
-  spec locked = click.in_locked_rows(shop.picked, shop.locked)
+  spec locked = in_locked_rows(shop.picked, shop.locked)
   prove every target in shop.listings {
     every pick in lost_by(target, locked) {
-      catalog.named_by_row(lost_by(target, locked), shop.rows, shop.rows.size)
+      named_by_row(lost_by(target, locked), shop.rows, shop.rows.size)
         .has(Choice { row: shop.rows[pick.row].name, value: pick.value })
     }
   } by {
-    catalog.just_the_picks_are_named(lost_by(target, locked), shop.rows)
+    pick_lists.just_the_picks_are_named(lost_by(target, locked), shop.rows)
   }
 
   shop.open_item(item)

@@ -7,12 +7,17 @@ must not panic
 
 part laws, lock_laws, opening_laws, restoring_laws
 
-import ./alternatives { after_taking, are_right_alternatives, best_alternatives, picks_for }
-import ./catalog { Listing, Locks, Pick, in_row_order }
+import ./alternatives { are_right_alternatives, best_alternatives }
+import ./catalog { Listing }
 import ./click { Click, is_blocked, is_right_repair }
 import ./opening { find_best }
-import ./repair { lost_by, missing_from }
-import ./selection { has_all, is_one_per_row, is_right_outcome, matches }
+import ./pick_lists {
+  Locks, Pick, has_all, in_locked_rows, in_other_rows, in_row_order, is_one_per_row, kept_by,
+  lost_by, matches, missing_from, named_by_row, only_locked,
+}
+import ./repair
+import ./selection { is_right_outcome }
+import ./taking { after_taking, picks_for }
 import ./view {
   describes, is_right_view, is_ruled_out, names_the_blockers, ruled_out, selection_in, view_of,
 }
@@ -160,11 +165,11 @@ pub fn Picker.take_combination(edit self, values: [Text]) fails TakeError {
   claim if every listing in @listings { listing.values != values } { fails :unknown }
   claim every target in @listings {
     if target.values == values {
-      lacked = lost_by(target, click.in_locked_rows(old @picked, @locked))
+      lacked = lost_by(target, in_locked_rows(old @picked, @locked))
       if not target.is_available {
         fails :sold_out(target.item)
       } else if lacked.size > 0 {
-        fails :blocked(named) and named == catalog.named_by_row(lacked, @rows, @rows.size)
+        fails :blocked(named) and named == named_by_row(lacked, @rows, @rows.size)
       } else {
         succeeds and @picked == after_taking(target, old @picked)
       }
@@ -176,9 +181,9 @@ pub fn Picker.take_combination(edit self, values: [Text]) fails TakeError {
 
   target = @listings.first_where(listing => listing.values == values) else fail :unknown
   if not target.is_available { fail :sold_out(target.item) }
-  in_the_way = missing_from(target, @picked.filter(pick => @locked.has(pick.row)))
+  in_the_way = missing_from(target, only_locked(@picked, @locked))
   if not in_the_way.is_empty() { fail :blocked(in_row_order(in_the_way, @rows)) }
-  proof alternatives.taking_picks_each_row(target, @picked)
+  proof taking.taking_picks_each_row(target, @picked)
   @picked = picks_for(target, @picked)
 }
 
@@ -188,7 +193,7 @@ pub fn Picker.take_combination(edit self, values: [Text]) fails TakeError {
 pub fn Picker.open_item(edit self, item: Str) fails NotFound | Blocked {
   claim never panics
   claim terminates
-  spec staying = click.in_locked_rows(old @picked, old @locked)
+  spec staying = in_locked_rows(old @picked, old @locked)
   claim if opening.exists_with(@listings, item, staying) {
     succeeds and any at, target in @listings {
       opening.is_best(at, @listings, item, old @picked, staying)
@@ -197,7 +202,7 @@ pub fn Picker.open_item(edit self, item: Str) fails NotFound | Blocked {
   } else if opening.exists_with(@listings, item, []) {
     fails Blocked(blocked) and any at, target in @listings {
       opening.is_best(at, @listings, item, staying, [])
-        and blocked.blocked_by == catalog.named_by_row(lost_by(target, staying), @rows, @rows.size)
+        and blocked.blocked_by == named_by_row(lost_by(target, staying), @rows, @rows.size)
     }
   } else {
     fails NotFound(error) and error == :item(item)
@@ -206,13 +211,13 @@ pub fn Picker.open_item(edit self, item: Str) fails NotFound | Blocked {
   claim if fails { @picked == old @picked }
   claim identical(self, Picker { ..old self, picked: @picked })
 
-  locked = @picked.filter(pick => @locked.has(pick.row))
+  locked = only_locked(@picked, @locked)
   best = find_best(@listings, item, @picked, locked) else {
     nearest = find_best(@listings, item, locked, []) else fail :item(item)
     fail Blocked { blocked_by: in_row_order(missing_from(@listings[nearest], locked), @rows) }
   }
 
-  proof alternatives.taking_picks_each_row(@listings[best], @picked)
+  proof taking.taking_picks_each_row(@listings[best], @picked)
   @picked = picks_for(@listings[best], @picked)
 }
 
@@ -221,7 +226,7 @@ pub fn Picker.clear(edit self, row: Str) fails NotFound {
   claim never panics
   claim terminates
   claim if @find_row(row) is some(at) {
-    succeeds and @picked == click.in_other_rows(old @picked, at)
+    succeeds and @picked == in_other_rows(old @picked, at)
   } else {
     fails :row(row) and @picked == old @picked
   }

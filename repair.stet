@@ -1,6 +1,7 @@
 // Chooses which picks to give up when no combination has them all.
 
-import ./catalog { Listing, Pick }
+import ./catalog { Listing }
+import ./pick_lists { Pick }
 
 // Returns the target that keeps the most picks, and in a tie, the newest ones.
 pub fn closest(targets: [Listing], picks: [Pick]) -> Listing {
@@ -20,13 +21,6 @@ pub fn closest(targets: [Listing], picks: [Pick]) -> Listing {
   targets[best]
 }
 
-// Returns the picks that would have to go for the target to be reached.
-pub fn missing_from(target: Listing, picks: [Pick]) -> List<Pick> {
-  claim result == lost_by(target, picks)
-
-  picks.filter(pick => not pick.is_in(target))
-}
-
 pub fn is_closer(a: Listing, b: Listing, picks: [Pick]) -> Bool {
   claim if result { is_as_close(a, b, picks) } else { is_as_close(b, a, picks) }
   claim result != is_as_close(b, a, picks)
@@ -37,10 +31,6 @@ pub fn is_closer(a: Listing, b: Listing, picks: [Pick]) -> Bool {
 
   newest_disputed = picks.find_last_where(pick => pick.is_in(a) != pick.is_in(b)) else return false
   picks[newest_disputed].is_in(a)
-}
-
-pub spec fn lost_by(target: Listing, picks: [Pick]) -> [Pick] {
-  picks.filter(pick => not pick.is_in(target))
 }
 
 // Either `a` keeps more picks than `b`, or it keeps as many, and only gives up one that `b` keeps

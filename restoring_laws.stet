@@ -24,7 +24,7 @@ fn save_and_return(shop: Picker, saved: Picker) -> Picker {
 
   picks = saved.picks()
   locks = saved.locks()
-  proof selection.rows_differ(saved.picked)
+  proof pick_lists.rows_differ(saved.picked)
   prove shop.are_named(saved.picked, picks)
   prove every name in locks {
     any row in shop.rows { row.name == name }

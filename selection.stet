@@ -3,7 +3,8 @@
 // Automatic choices are never stored. They're worked out here from the picks alone, so one can't
 // outlive the reason for it.
 
-import ./catalog { Listing, Pick }
+import ./catalog { Listing }
+import ./pick_lists { Pick, has_all, is_one_per_row, matches }
 
 // What a row shows as chosen.
 pub type Selected = empty | picked(Text) | automatic(Text)
@@ -37,12 +38,6 @@ pub fn select(listings: [Listing], row_count: Size, picks: [Pick]) -> Selection 
     rows: List.filled_by(row_count, row => selected_in(left, picks, row)),
     outcome: outcome_of(left),
   }
-}
-
-pub fn matches(listing: Listing, picks: [Pick]) -> Bool {
-  claim result == has_all(listing, picks)
-
-  picks.all(pick => pick.is_in(listing))
 }
 
 // Returns the listings that are available, or all of them if none is.
@@ -86,16 +81,6 @@ fn outcome_of(left: [Listing]) -> Outcome {
 }
 
 // The claims are written in terms of these definitions, which are never compiled.
-
-pub spec fn is_one_per_row(picks: [Pick]) -> Bool {
-  every row: Size { picks.count(pick => pick.row == row) <= 1 }
-}
-
-// This doesn't call `Pick.is_in`. If a `proved require` reaches ordinary code, a user's program
-// can't prove `must not panic`.
-pub spec fn has_all(listing: Listing, picks: [Pick]) -> Bool {
-  every pick in picks { listing.values.get(pick.row) == pick.value }
-}
 
 pub spec fn leads_to_available(listings: [Listing], picks: [Pick]) -> Bool {
   any listing in listings { listing.is_available and has_all(listing, picks) }
@@ -167,18 +152,6 @@ pub proof fn selection_is_unique(a: Selection, b: Selection, listings: [Listing]
   require is_right_selection(a, listings, picks), is_right_selection(b, listings, picks)
 
   claim a == b
-}
-
-pub proof fn rows_differ(picks: [Pick]) {
-  require is_one_per_row(picks)
-
-  claim picks.all_distinct(pick => pick.row)
-}
-
-pub proof fn differing_rows_have_one_pick(picks: [Pick]) {
-  require picks.all_distinct(pick => pick.row)
-
-  claim is_one_per_row(picks)
 }
 
 // The listings that lack one of the picks make no difference, so a caller can leave them out.

@@ -2,8 +2,9 @@
 
 part proofs/view
 
-import ./catalog { Choice, Listing, Locks, Pick, Row, in_row_order, named_by_row }
+import ./catalog { Choice, Listing, Row }
 import ./click { Label, are_in_the_way, is_compatible, is_right_label, is_right_repair }
+import ./pick_lists { Locks, Pick, in_row_order, is_one_per_row, named_by_row }
 import ./selection {
   Outcome, Selected, Selection, is_right_for_row, is_right_outcome, is_right_selection, select,
 }

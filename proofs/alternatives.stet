@@ -1,4 +1,4 @@
-// Lemmas about the order of alternatives, and about taking one.
+// Lemmas about the order of alternatives.
 
 part of alternatives
 
@@ -42,18 +42,4 @@ proof fn ranking_is_transitive(a: Int, b: Int, c: Int, listings: [Listing], pick
     repair.closeness_is_transitive(listings[b], listings[c], listings[a], picks)
     repair.closeness_is_transitive(listings[c], listings[a], listings[b], picks)
   }
-}
-
-pub proof fn taking_picks_each_row(target: Listing, picks: [Pick]) {
-  require selection.is_one_per_row(picks)
-
-  spec after = after_taking(target, picks)
-
-  claim selection.is_one_per_row(after) and selection.has_all(target, after)
-  claim every row, value in target.values { after.has(Pick { row, value }) }
-
-  all = as_picks(target)
-  selection.rows_differ(picks)
-  prove every row, value in target.values { all[row] == Pick { row, value } }
-  selection.differing_rows_have_one_pick(after)
 }

@@ -34,7 +34,7 @@ pub proof fn preview_comes_true(
   now: Selection,
   next: Selection,
 ) {
-  require listings.all_distinct(listing => listing.values), selection.is_one_per_row(picks)
+  require listings.all_distinct(listing => listing.values), is_one_per_row(picks)
   require is_right_preview(option, rows, listings, picks, locks, row)
   require is_right_repair(repaired, listings, picks, locks, Pick { row, value: option.value })
   require now.rows.size == rows.size, is_right_selection(now, listings, picks)
