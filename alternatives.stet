@@ -6,7 +6,7 @@ import ./catalog { Choice, Listing, Row }
 import ./pick_lists {
   Locks, Pick, in_row_order, lost_by, matches, missing_from, named_by_row, only_locked,
 }
-import ./repair { is_as_close, is_closer }
+import ./ranking { is_as_close, is_closer }
 
 // An available combination, and the picks that taking it would give up, in the rows' order.
 pub data Alternative { item: Text, values: List<Text>, gives_up: List<Choice> }

@@ -5,8 +5,7 @@ import ./pick_lists {
   Locks, Pick, has_all, in_locked_rows, in_other_rows, is_one_per_row, kept_by, lost_by, matches,
   missing_from, only_locked, shared_with,
 }
-import ./repair { closest, is_as_close }
-import ./selection { prefer_available }
+import ./ranking { Goal, exists_with, find_best, is_best }
 
 // What a value means together with the picks in the other rows:
 // - `compatible`: they lead to an available combination.
@@ -39,40 +38,19 @@ pub fn click(offers: [Listing], picks: [Pick], locks: Locks, clicked: Pick) -> C
   }
 
   locked = only_locked(others, locks)
-  allowed = offers.filter(offer => matches(offer, locked))
-  prove allowed.is_empty() == is_blocked(offers, picks, locks, clicked)
-  if allowed.is_empty() {
-    nearest = best_target(offers, locked)
-    prove offers.has(nearest) and is_best_target(nearest, offers, locked, [], clicked)
-    return Click { label: :blocked, picks, blocked_by: missing_from(nearest, locked) }
+  goal = Goal.value(clicked)
+  best = find_best(offers, goal, locked, others) else {
+    nearest = find_best(offers, goal, [], locked) else never
+    return Click { label: :blocked, picks, blocked_by: missing_from(offers[nearest], locked) }
   }
 
-  target = best_target(allowed, others)
-  prove offers.has(target) and is_best_target(target, offers, others, locked, clicked)
   Click {
-    label: if target.is_available { :conflict } else { :sold_out },
-    picks: shared_with(target, others) + [clicked],
+    label: if offers[best].is_available { :conflict } else { :sold_out },
+    picks: shared_with(offers[best], others) + [clicked],
   }
-}
-
-// Returns the closest offer that's available, or the closest of all if none is.
-fn best_target(offers: [Listing], picks: [Pick]) -> Listing {
-  require not offers.is_empty()
-
-  claim offers.has(result)
-  claim result.is_available or every offer in offers { not offer.is_available }
-  claim every offer in offers {
-    if offer.is_available == result.is_available { is_as_close(result, offer, picks) }
-  }
-
-  closest(prefer_available(offers), picks)
 }
 
 // The claims are written in terms of these definitions, which are never compiled.
-
-pub spec fn exists_with(listings: [Listing], others: [Pick], clicked: Pick) -> Bool {
-  any listing in listings { clicked.is_in(listing) and has_all(listing, others) }
-}
 
 pub spec fn is_available_with(listings: [Listing], others: [Pick], clicked: Pick) -> Bool {
   any listing in listings {
@@ -85,7 +63,11 @@ pub spec fn is_compatible(listings: [Listing], picks: [Pick], clicked: Pick) -> 
 }
 
 pub spec fn is_blocked(listings: [Listing], picks: [Pick], locks: Locks, clicked: Pick) -> Bool {
-  not exists_with(listings, in_locked_rows(in_other_rows(picks, clicked.row), locks), clicked)
+  not exists_with(
+    listings,
+    :value(clicked),
+    in_locked_rows(in_other_rows(picks, clicked.row), locks),
+  )
 }
 
 pub spec fn is_right_label(
@@ -96,28 +78,16 @@ pub spec fn is_right_label(
   clicked: Pick,
 ) -> Bool {
   others = in_other_rows(picks, clicked.row)
-  is_conflict = not exists_with(listings, others, clicked)
+  is_conflict = not exists_with(listings, :value(clicked), others)
     and is_available_with(listings, in_locked_rows(others, locks), clicked)
   (label == :compatible) == is_compatible(listings, picks, clicked)
     and (label == :conflict) == is_conflict
     and (label == :blocked) == is_blocked(listings, picks, locks, clicked)
 }
 
-// A target has the clicked value and the picks that have to stay. It's only one that's sold out if
-// the value isn't available with those picks.
-pub spec fn is_target(
-  listing: Listing,
-  listings: [Listing],
-  staying: [Pick],
-  clicked: Pick,
-) -> Bool {
-  clicked.is_in(listing)
-    and has_all(listing, staying)
-    and (listing.is_available or not is_available_with(listings, staying, clicked))
-}
-
 // Unless it's blocked, the click becomes the newest pick. The other rows keep their picks if those
-// exist with it, and otherwise keep the ones of the closest target, in the same order.
+// exist with it, and otherwise keep the ones of the best listing with the value and the locked
+// picks, in the same order.
 pub spec fn is_right_repair(
   after: [Pick],
   listings: [Listing],
@@ -127,9 +97,9 @@ pub spec fn is_right_repair(
 ) -> Bool {
   if is_blocked(listings, picks, locks, clicked) { return after == picks }
   others = in_other_rows(picks, clicked.row)
-  if exists_with(listings, others, clicked) { return after == others + [clicked] }
+  if exists_with(listings, :value(clicked), others) { return after == others + [clicked] }
   any best in listings {
-    is_best_target(best, listings, others, in_locked_rows(others, locks), clicked)
+    is_best(best, listings, :value(clicked), in_locked_rows(others, locks), others)
       and after == kept_by(best, others) + [clicked]
   }
 }
@@ -146,19 +116,7 @@ pub spec fn are_in_the_way(
   if not is_blocked(listings, picks, locks, clicked) { return blocked_by.size == 0 }
   locked = in_locked_rows(in_other_rows(picks, clicked.row), locks)
   any best in listings {
-    is_best_target(best, listings, locked, [], clicked) and blocked_by == lost_by(best, locked)
-  }
-}
-
-pub spec fn is_best_target(
-  best: Listing,
-  listings: [Listing],
-  wanted: [Pick],
-  staying: [Pick],
-  clicked: Pick,
-) -> Bool {
-  is_target(best, listings, staying, clicked) and every rival in listings {
-    if is_target(rival, listings, staying, clicked) { is_as_close(best, rival, wanted) }
+    is_best(best, listings, :value(clicked), [], locked) and blocked_by == lost_by(best, locked)
   }
 }
 
@@ -185,7 +143,8 @@ pub proof fn offers_are_enough(
   claim are_in_the_way(answer.blocked_by, listings, picks, locks, clicked)
 
   others = in_other_rows(picks, clicked.row)
-  prove exists_with(listings, others, clicked) == exists_with(offers, others, clicked)
+  prove exists_with(listings, :value(clicked), others)
+    == exists_with(offers, :value(clicked), others)
 }
 
 pub proof fn repair_keeps_one_per_row(
@@ -224,13 +183,13 @@ pub proof fn repair_is_unique(
   others = in_other_rows(picks, clicked.row)
   prove every best in listings {
     every rival in listings {
-      if is_best_target(best, listings, others, in_locked_rows(others, locks), clicked)
-          and is_best_target(rival, listings, others, in_locked_rows(others, locks), clicked) {
+      if is_best(best, listings, :value(clicked), in_locked_rows(others, locks), others)
+          and is_best(rival, listings, :value(clicked), in_locked_rows(others, locks), others) {
         kept_by(best, others) == kept_by(rival, others)
       }
     }
   } by {
-    repair.ties_keep_the_same(best, rival, others)
+    ranking.ties_keep_the_same(best, rival, others)
 
     // Without this, the proof takes a long search.
     filter_same(others, pick => pick.is_in(best), pick => pick.is_in(rival))
@@ -253,13 +212,13 @@ pub proof fn blockers_are_unique(
   locked = in_locked_rows(in_other_rows(picks, clicked.row), locks)
   prove every best in listings {
     every rival in listings {
-      if is_best_target(best, listings, locked, [], clicked)
-          and is_best_target(rival, listings, locked, [], clicked) {
+      if is_best(best, listings, :value(clicked), [], locked)
+          and is_best(rival, listings, :value(clicked), [], locked) {
         lost_by(best, locked) == lost_by(rival, locked)
       }
     }
   } by {
-    repair.ties_keep_the_same(best, rival, locked)
+    ranking.ties_keep_the_same(best, rival, locked)
     filter_same(locked, pick => not pick.is_in(best), pick => not pick.is_in(rival))
   }
 }

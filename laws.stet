@@ -48,11 +48,16 @@ fn click_labeled(edit shop: Picker, row: Size, value: Text, label: Label) {
   }
 
   spec others = in_other_rows(shop.picked, row)
+  spec locked = in_locked_rows(others, shop.locked)
+  prove every listing in shop.listings {
+    if label == :blocked and listing.values[row] == value { not has_all(listing, locked) }
+  }
+
   shop.pick(shop.rows[row].name, value)
   prove shop.picked.has(Pick { row, value })
-  prove every pick in in_locked_rows(others, shop.locked) { shop.picked.has(pick) }
+  prove every pick in locked { shop.picked.has(pick) }
   prove if every pick in others { shop.picked.has(pick) } {
-    click.exists_with(shop.listings, others, Pick { row, value })
+    exists_with(shop.listings, :value(Pick { row, value }), others)
   }
 }
 
@@ -117,7 +122,7 @@ fn restore(edit shop: Picker, saved: Picker) {
     spec next = saved.picked[age]
     proof pick_lists.rows_differ(saved.picked)
     prove in_other_rows(shop.picked, next.row) == shop.picked
-    prove click.exists_with(shop.listings, shop.picked, next)
+    prove exists_with(shop.listings, :value(next), shop.picked)
     shop.pick(choice.row, choice.value)
   }
 }

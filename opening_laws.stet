@@ -34,7 +34,7 @@ fn follow_link(edit shop: Picker, item: Str) -> View {
   }
 
   spec picks = shop.picked
-  spec at = find_best(shop.listings, item, picks, locked) else 0
+  spec at = find_best(shop.listings, :item(item), locked, picks) else 0
   shop.open_item(item)
   spec target = shop.listings[at]
   prove shop.picked == after_taking(target, picks)
@@ -49,25 +49,25 @@ fn follow_link(edit shop: Picker, item: Str) -> View {
 fn follow_link_twice(edit shop: Picker, item: Str) -> Picker {
   // The second call is never refused, and changes nothing.
   claim succeeds
-    == opening.exists_with(shop.listings, item, in_locked_rows(old shop.picked, shop.locked))
+    == exists_with(shop.listings, :item(item), in_locked_rows(old shop.picked, shop.locked))
   claim if succeeds { identical(shop, result) }
 
   spec picks = shop.picked
   spec locked = in_locked_rows(picks, shop.locked)
-  spec at = find_best(shop.listings, item, picks, locked) else 0
+  spec at = find_best(shop.listings, :item(item), locked, picks) else 0
   shop.open_item(item)
   spec target = shop.listings[at]
   prove shop.picked == after_taking(target, picks)
   proof taking.taking_picks_each_row(target, picks)
   between = copy shop
   spec locked_now = in_locked_rows(between.picked, shop.locked)
-  prove opening.is_candidate(target, item, locked_now)
+  prove ranking.is_candidate(target, :item(item), locked_now)
   prove every pick in locked { locked_now.has(pick) }
-  spec again = find_best(shop.listings, item, between.picked, locked_now) else 0
+  spec again = find_best(shop.listings, :item(item), locked_now, between.picked) else 0
   shop.open_item(item)
   spec second = shop.listings[again]
-  prove opening.is_candidate(second, item, locked)
-  prove repair.is_as_close(second, target, between.picked)
+  prove ranking.is_candidate(second, :item(item), locked)
+  prove ranking.is_as_close(second, target, between.picked)
   prove has_all(second, between.picked)
   prove second.values == target.values
   prove kept_by(second, between.picked) == between.picked

@@ -10,12 +10,11 @@ part laws, lock_laws, opening_laws, restoring_laws
 import ./alternatives { are_right_alternatives, best_alternatives }
 import ./catalog { Listing }
 import ./click { Click, is_blocked, is_right_repair }
-import ./opening { find_best }
 import ./pick_lists {
   Locks, Pick, has_all, in_locked_rows, in_other_rows, in_row_order, is_one_per_row, kept_by,
   lost_by, matches, missing_from, named_by_row, only_locked,
 }
-import ./repair
+import ./ranking { exists_with, find_best, is_first_best }
 import ./selection { is_right_outcome }
 import ./taking { after_taking, picks_for }
 import ./view {
@@ -194,14 +193,14 @@ pub fn Picker.open_item(edit self, item: Str) fails NotFound | Blocked {
   claim never panics
   claim terminates
   spec staying = in_locked_rows(old @picked, old @locked)
-  claim if opening.exists_with(@listings, item, staying) {
+  claim if exists_with(@listings, :item(item), staying) {
     succeeds and any at, target in @listings {
-      opening.is_best(at, @listings, item, old @picked, staying)
+      is_first_best(at, @listings, :item(item), staying, old @picked)
         and @picked == after_taking(target, old @picked)
     }
-  } else if opening.exists_with(@listings, item, []) {
+  } else if exists_with(@listings, :item(item), []) {
     fails Blocked(blocked) and any at, target in @listings {
-      opening.is_best(at, @listings, item, staying, [])
+      is_first_best(at, @listings, :item(item), [], staying)
         and blocked.blocked_by == named_by_row(lost_by(target, staying), @rows, @rows.size)
     }
   } else {
@@ -212,8 +211,8 @@ pub fn Picker.open_item(edit self, item: Str) fails NotFound | Blocked {
   claim identical(self, Picker { ..old self, picked: @picked })
 
   locked = only_locked(@picked, @locked)
-  best = find_best(@listings, item, @picked, locked) else {
-    nearest = find_best(@listings, item, locked, []) else fail :item(item)
+  best = find_best(@listings, :item(item), locked, @picked) else {
+    nearest = find_best(@listings, :item(item), [], locked) else fail :item(item)
     fail Blocked { blocked_by: in_row_order(missing_from(@listings[nearest], locked), @rows) }
   }
 

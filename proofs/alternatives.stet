@@ -35,11 +35,11 @@ proof fn ranking_is_transitive(a: Int, b: Int, c: Int, listings: [Listing], pick
 
   claim comes_before(a, c, listings, picks)
 
-  repair.closeness_is_transitive(listings[a], listings[b], listings[c], picks)
+  ranking.closeness_is_transitive(listings[a], listings[b], listings[c], picks)
 
   // If `a` and `c` tie, all three do, and the catalog's order decides.
   if is_as_close(listings[c], listings[a], picks) {
-    repair.closeness_is_transitive(listings[b], listings[c], listings[a], picks)
-    repair.closeness_is_transitive(listings[c], listings[a], listings[b], picks)
+    ranking.closeness_is_transitive(listings[b], listings[c], listings[a], picks)
+    ranking.closeness_is_transitive(listings[c], listings[a], listings[b], picks)
   }
 }
