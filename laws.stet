@@ -58,6 +58,13 @@ fn click_labeled(edit shop: Picker, row: Size, value: Text, label: Label) {
   prove every pick in locked { shop.picked.has(pick) }
   prove if every pick in others { shop.picked.has(pick) } {
     exists_with(shop.listings, :value(Pick { row, value }), others)
+  } by {
+    // Without this, the proof takes a long search.
+    prove every listing in shop.listings {
+      if has_all(listing, shop.picked) {
+        ranking.is_candidate(listing, :value(Pick { row, value }), others)
+      }
+    }
   }
 }
 

@@ -16,7 +16,7 @@ fn click_blocked(edit shop: Picker, row: Size, option: Option) {
 
   spec picks = shop.picked
   spec clicked = Pick { row, value: option.value }
-  blockers = shop.click_on(shop.rows[row].name, option.value).blocked_by
+  blockers = shop.click_on(Choice { row: shop.rows[row].name, value: option.value }).blocked_by
   prove every named: List<Choice> {
     if names_the_blockers(named, shop.rows, shop.listings, picks, shop.locked, clicked) {
       named == named_by_row(blockers, shop.rows, shop.rows.size)

@@ -5,7 +5,7 @@ pub module
 
 must not panic
 
-part errors, laws, lock_laws, opening_laws, restoring_laws
+part errors, names, laws, lock_laws, opening_laws, restoring_laws
 
 import ./alternatives { are_right_alternatives, best_alternatives }
 import ./catalog { Listing }
@@ -74,25 +74,21 @@ pub fn Picker.new(take rows: List<Row>, combinations: [Combination]) -> Picker f
 pub fn Picker.pick(edit self, row: Str, value: Str) fails NotFound | Blocked {
   claim never panics
   claim terminates
-  claim if @find_row(row) is some(at) and @has_value(at, value) {
-    is_right_repair(@picked, @listings, old @picked, @locked, Pick { row: at, value })
-      and if is_blocked(@listings, old @picked, @locked, Pick { row: at, value }) {
-        fails Blocked(blocked)
-          and names_the_blockers(blocked.blocked_by, @rows, @listings, old @picked, @locked, Pick {
-            row: at,
-            value,
-          })
-      } else {
-        succeeds
-      }
+  spec choice = Choice { row, value }
+  spec clicked = (old self).as_pick(choice)
+  claim if not @knows(choice) {
+    fails NotFound(error) and @is_right_refusal(error, choice)
+  } else if is_blocked(@listings, old @picked, @locked, clicked) {
+    fails Blocked(blocked)
+      and names_the_blockers(blocked.blocked_by, @rows, @listings, old @picked, @locked, clicked)
   } else {
-    fails NotFound(error) and @is_right_refusal(error, row, value)
+    succeeds and is_right_repair(@picked, @listings, old @picked, @locked, clicked)
   }
 
   claim if fails { @picked == old @picked }
   claim identical(self, Picker { ..old self, picked: @picked })
 
-  answer = @click_on(row, value)
+  answer = @click_on(Choice { row, value })
   if answer.label == :blocked {
     fail Blocked { blocked_by: in_row_order(answer.blocked_by, @rows) }
   }
@@ -318,9 +314,8 @@ pub fn Picker.restored(self, picks: [Choice], locks: [Text]) -> Picker
   claim never panics
   claim terminates
   claim if any choice in picks { not @knows(choice) } {
-    fails NotFound(error) and any choice in picks {
-      not @knows(choice) and @is_right_refusal(error, choice.row, choice.value)
-    }
+    fails NotFound(error)
+      and any choice in picks { not @knows(choice) and @is_right_refusal(error, choice) }
   } else if any name in locks { @find_row(name) is none } {
     fails NotFound(error) and error is :row(name) and locks.has(name) and @find_row(name) is none
   } else if @exist_together(picks) {
@@ -332,7 +327,7 @@ pub fn Picker.restored(self, picks: [Choice], locks: [Text]) -> Picker
     fails ConflictingPicks(_)
   }
 
-  picked = picks.map(choice => @find_pick(choice))
+  picked = picks.map(choice => @find_pick(choice).0)
   locked = Set.of(locks.map(name => @find_row(name) else fail NotFound.row(name)))
   if Set.of(picked.map(pick => pick.row)).size < picked.size { fail ConflictingPicks {} }
   if not picked.is_empty() and not @listings.any(listing => matches(listing, picked)) {
@@ -357,16 +352,17 @@ pub fn Picker.view(self) -> View {
 pub fn Picker.rules_out(self, row: Str, value: Str) -> List<Choice> fails NotFound {
   claim never panics
   claim terminates
-  claim succeeds == (@find_row(row) is some(at) and @has_value(at, value))
-  claim if fails error { @is_right_refusal(error, row, value) }
+  spec clicked = Choice { row, value }
+  claim succeeds == @knows(clicked)
+  claim if fails error { @is_right_refusal(error, clicked) }
   claim if succeeds {
     every choice: Choice {
       result.has(choice)
-        == is_ruled_out(choice, @rows, @listings, @picked, @click_on(row, value).picks)
+        == is_ruled_out(choice, @rows, @listings, @picked, @click_on(clicked).picks)
     }
   }
 
-  repaired = @click_on(row, value).picks
+  repaired = @click_on(Choice { row, value }).picks
   now = @view()
   next = view_of(@rows, @listings, repaired, @locked)
   proof view.labels_show_what_is_ruled_out(now, next, @rows, @listings, @picked, repaired, @locked)
@@ -392,76 +388,20 @@ pub fn Picker.alternatives(self, limit: Size) -> List<Alternative> {
   best_alternatives(@rows, @listings, @picked, @locked, limit)
 }
 
-fn Picker.click_on(self, row: Str, value: Str) -> Click fails NotFound {
-  claim if succeeds { is_one_per_row(result.picks) }
-  claim if succeeds and @find_row(row) is some(at) {
-    click.is_right_label(result.label, @listings, @picked, @locked, Pick { row: at, value })
-      and is_right_repair(result.picks, @listings, @picked, @locked, Pick { row: at, value })
-      and click.are_in_the_way(result.blocked_by, @listings, @picked, @locked, Pick {
-        row: at,
-        value,
-      })
+// Works out what a click would do, without making it.
+fn Picker.click_on(self, choice: Choice) -> Click fails NotFound {
+  claim if succeeds {
+    clicked = @as_pick(choice)
+    is_one_per_row(result.picks)
+      and click.is_right_label(result.label, @listings, @picked, @locked, clicked)
+      and is_right_repair(result.picks, @listings, @picked, @locked, clicked)
+      and click.are_in_the_way(result.blocked_by, @listings, @picked, @locked, clicked)
   }
 
-  clicked = Pick { row: @find_row(row) else fail :row(row), value }
-  offers = @listings.filter(listing => clicked.is_in(listing))
-  if offers.is_empty() { fail :value(Choice { row, value }) }
+  (clicked, first) = @find_pick(choice)
+  offers = @listings[first..].filter(listing => clicked.is_in(listing))
   answer = click.click(offers, @picked, @locked, clicked)
   proof click.offers_are_enough(@listings, offers, @picked, @locked, clicked, answer)
   proof click.repair_keeps_one_per_row(answer.picks, @listings, @picked, @locked, clicked)
   answer
-}
-
-fn Picker.find_pick(self, choice: Choice) -> Pick fails NotFound {
-  claim succeeds == @knows(choice)
-  claim if succeeds {
-    @find_row(choice.row) == result.row and result.value == choice.value
-  }
-
-  claim if fails error { @is_right_refusal(error, choice.row, choice.value) }
-
-  pick = Pick { row: @find_row(choice.row) else fail :row(choice.row), value: choice.value }
-  if not @listings.any(listing => pick.is_in(listing)) { fail :value(choice) }
-  pick
-}
-
-fn Picker.find_row(self, name: Str) -> Size? {
-  claim every at, row in @rows { (result == at) == (row.name == name) }
-  claim if result is some(at) { at < @rows.size }
-
-  @rows.find_where(row => row.name == name)
-}
-
-spec fn Picker.has_value(self, row: Size, value: Str) -> Bool {
-  any listing in @listings { listing.values[row] == value }
-}
-
-spec fn Picker.knows(self, choice: Choice) -> Bool {
-  @find_row(choice.row) is some(at) and @has_value(at, choice.value)
-}
-
-// No row is named twice, and one combination has all of the choices, if there are any.
-spec fn Picker.exist_together(self, choices: [Choice]) -> Bool {
-  choices.size == 0
-    or (choices.all_distinct(choice => choice.row) and any listing in @listings {
-      every choice in choices {
-        @find_row(choice.row) is some(at) and listing.values[at] == choice.value
-      }
-    })
-}
-
-// The choices are these picks by name, in the same order.
-spec fn Picker.are_named(self, picks: [Pick], choices: [Choice]) -> Bool {
-  choices.size == picks.size and every age, pick in picks {
-    @find_row(choices[age].row) == pick.row and choices[age].value == pick.value
-  }
-}
-
-// The names of the locked rows among the first `count`.
-spec fn Picker.locked_names(self, count: Int) -> [Text] {
-  range_list(0, count).filter(row => @locked.has(row)).map(row => @rows[row].name)
-}
-
-spec fn Picker.is_right_refusal(self, error: NotFound, row: Str, value: Str) -> Bool {
-  error == if @find_row(row) is none { :row(row) } else { :value(Choice { row, value }) }
 }
