@@ -10,25 +10,6 @@ pub data Combination { item: Text, values: List<Text>, is_available: Bool = true
 // A combination as the picker keeps it, so that filtering and grouping don't copy its text.
 pub type Listing = Frozen<Combination>
 
-// Editing what's shared copies it, so this leaves alone whatever already has the right stock.
-pub fn set_stock(
-  edit listings: Frozen<List<Listing>>,
-  is_available: Bool,
-  is_named: pure fn(Listing) -> Bool,
-) {
-  if listings.all(listing => listing.is_available == is_available or not is_named(listing)) {
-    return
-  }
-
-  listings.edit_value(own => {
-    for edit listing in own {
-      if listing.is_available != is_available and is_named(listing) {
-        listing.edit_value(combination => { combination.is_available = is_available })
-      }
-    }
-  })
-}
-
 // A value in a row, by name.
 pub data Choice { row: Text, value: Text }
 

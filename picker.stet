@@ -16,6 +16,7 @@ import ./pick_lists {
 }
 import ./ranking { exists_with, find_best, is_first_best }
 import ./selection { is_right_outcome }
+import ./stock { is_restocked, set_stock }
 import ./taking { after_taking, picks_for }
 import ./view {
   describes, is_right_view, is_ruled_out, names_the_blockers, ruled_out, selection_in, view_of,
@@ -223,27 +224,19 @@ pub fn Picker.set_available(edit self, items: [Text], is_available: Bool) fails 
     any listing in old @listings { listing.item == item }
   }
 
-  claim if fails { identical(self, old self) }
   claim if fails error {
     error is :item(item) and items.has(item) and every listing in @listings { listing.item != item }
   }
 
-  claim @rows == old @rows and @picked == old @picked and @listings.size == old @listings.size
-  claim identical(@locked, old @locked)
   claim if succeeds {
-    every at, before in old @listings {
-      @listings[at].item == before.item
-        and @listings[at].values == before.values
-        and @listings[at].is_available
-          == if items.has(before.item) { is_available } else { before.is_available }
-    }
+    is_restocked(@listings, old @listings, is_available, listing => items.has(listing.item))
   }
 
-  named = Set.of(items)
-  found = Set.of(@listings.filter(listing => named.has(listing.item)).map(listing => listing.item))
-  if items.first_where(item => not found.has(item)) is some(item) { fail :item(item) }
+  claim if fails { identical(self, old self) }
+  claim identical(self, Picker { ..old self, listings: @listings })
 
-  catalog.set_stock(edit @listings, is_available, listing => named.has(listing.item))
+  unknown = set_stock(edit @listings, items, is_available, listing => listing.item)
+  if unknown is some(item) { fail :item(item) }
 }
 
 // Marks just these combinations as available or sold out, each by its values in the rows' order.
@@ -256,30 +249,24 @@ pub fn Picker.set_combinations_available(edit self, combinations: [List<Text>], 
     any listing in old @listings { listing.values == values }
   }
 
-  claim if fails { identical(self, old self) }
   claim if fails error {
     combinations.has(error.values) and every listing in @listings { listing.values != error.values }
   }
 
-  claim @rows == old @rows and @picked == old @picked and @listings.size == old @listings.size
-  claim identical(@locked, old @locked)
   claim if succeeds {
-    every at, before in old @listings {
-      @listings[at].item == before.item
-        and @listings[at].values == before.values
-        and @listings[at].is_available
-          == if combinations.has(before.values) { is_available } else { before.is_available }
-    }
+    is_restocked(
+      @listings,
+      old @listings,
+      is_available,
+      listing => combinations.has(listing.values),
+    )
   }
 
-  named = Set.of(combinations)
-  found =
-    Set.of(@listings.filter(listing => named.has(listing.values)).map(listing => listing.values))
-  if combinations.first_where(values => not found.has(values)) is some(values) {
-    fail UnknownCombination { values }
-  }
+  claim if fails { identical(self, old self) }
+  claim identical(self, Picker { ..old self, listings: @listings })
 
-  catalog.set_stock(edit @listings, is_available, listing => named.has(listing.values))
+  unknown = set_stock(edit @listings, combinations, is_available, listing => listing.values)
+  if unknown is some(values) { fail UnknownCombination { values } }
 }
 
 // Returns what the person picked, oldest first, without the automatic choices.
