@@ -5,7 +5,13 @@ pub module
 
 must not panic
 
-part errors, names, laws, lock_laws, opening_laws, restoring_laws
+part errors, names
+
+// The laws state the harm that must never come to a person, and are only there for their proofs. A
+// law that makes calls is a private function, since nobody should run it. One that only reasons is
+// a lemma, and is `internal`, since a private lemma that nothing cites counts as unused. Only
+// laws/viewing.stet has lemmas that are meant for importers, and so `pub`.
+part laws/clicking, laws/viewing, laws/taking, laws/opening, laws/sessions
 
 import ./alternatives { are_right_alternatives, best_alternatives }
 import ./catalog { Listing }

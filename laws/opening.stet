@@ -1,5 +1,4 @@
-// More of what laws.stet says, for a person who follows a link to an item. It's only here for its
-// proofs.
+// What a person can rely on when they follow a link to an item.
 
 part of picker
 

@@ -1,5 +1,4 @@
-// The harm that must never come to the person who clicks, stated without the rules for repairs.
-// It's only here for its proofs.
+// What a click may never do to a person's picks, with or without locks.
 
 part of picker
 
@@ -111,35 +110,29 @@ fn click_previewed(edit shop: Picker, before: View, row: Size, option: Option) -
   after
 }
 
-// Picks a saved session's values one by one, on a catalog that has lost nothing. The stock may have
-// changed since it was saved, and any rows may be locked already.
-fn restore(edit shop: Picker, saved: Picker) {
-  proved require shop.picked.is_empty() and shop.rows == saved.rows
-  proved require every before in saved.listings {
-    any listing in shop.listings { listing.values == before.values }
+// Clicks on an option that the view called blocked.
+fn click_blocked(edit shop: Picker, row: Size, option: Option) {
+  proved require row < shop.rows.size and shop.has_value(row, option.value)
+  proved require view.is_right_option(
+    option, shop.rows, shop.listings, shop.picked, shop.locked, row,
+  )
+  proved require option.label == :blocked
+
+  // The refusal names the same picks as the preview did.
+  claim fails Blocked(refusal) and refusal.blocked_by == option.blocked_by
+
+  spec picks = shop.picked
+  spec clicked = Pick { row, value: option.value }
+  blockers = shop.click_on(Choice { row: shop.rows[row].name, value: option.value }).blocked_by
+  prove every named: List<Choice> {
+    if names_the_blockers(named, shop.rows, shop.listings, picks, shop.locked, clicked) {
+      named == named_by_row(blockers, shop.rows, shop.rows.size)
+    }
+  } by {
+    view.named_blockers_are(blockers, named, shop.rows, shop.listings, picks, shop.locked, clicked)
   }
 
-  // No pick is refused or lost, and each is as old as it was.
-  claim succeeds and shop.picked == saved.picked
-  claim identical(shop.locked, old shop.locked)
-
-  for age, choice in saved.picks() {
-    invariant shop.picked == saved.picked[..age]
-
-    spec next = saved.picked[age]
-    proof pick_lists.rows_differ(saved.picked)
-    prove in_other_rows(shop.picked, next.row) == shop.picked
-    prove exists_with(shop.listings, :value(next), shop.picked)
-    shop.pick(choice.row, choice.value)
-  }
-}
-
-// Makes a copy for a new visitor. Apart from the picks and locks, all that a Picker holds is
-// shared, so a large catalog can't make a copy cost more.
-fn welcome_visitor(shop: Picker) -> Picker {
-  claim never allocates
-
-  Picker { ..shop, picked: [], locked: Set() }
+  shop.pick(shop.rows[row].name, option.value)
 }
 
 // Nothing that's available with the clicked value and the locked picks would have let the person
@@ -163,64 +156,36 @@ internal proof fn no_pick_is_lost_needlessly(
   prove has_all(rival, in_locked_rows(others, shop.locked))
 }
 
-// Nobody is told of an item that differs from what the rows show, or is misled about its stock.
-pub proof fn item_is_what_is_shown(shop: Picker, shown: View, item: Text) {
-  require is_right_view(shown, shop.rows, shop.listings, shop.picked, shop.locked)
-  require shown.outcome == :available(item) or shown.outcome == :sold_out(item)
-
-  claim any listing in shop.listings {
-    listing.item == item
-      and listing.is_available == (shown.outcome is :available(_))
-      and shows(shown, listing)
+// Unlocking just the rows that a blocked value names is enough. `left` has the locks that remain.
+internal proof fn unlocking_unblocks(shop: Picker, clicked: Pick, named: [Choice], left: Locks) {
+  require names_the_blockers(named, shop.rows, shop.listings, shop.picked, shop.locked, clicked)
+  require every at, row in shop.rows {
+    left.has(at) == (shop.locked.has(at) and every choice in named { choice.row != row.name })
   }
 
-  prove every only in shop.listings {
-    if selection.is_only_possibility(only, shop.listings, shop.picked) { shows(shown, only) }
-  } by {
-    prove every row in 0..shop.rows.size {
-      selection.is_forced(only.values[row], shop.listings, shop.picked, row)
+  claim not is_blocked(shop.listings, shop.picked, left, clicked)
+
+  prove every blockers: List<Pick> {
+    if click.are_in_the_way(blockers, shop.listings, shop.picked, shop.locked, clicked)
+        and named == named_by_row(blockers, shop.rows, shop.rows.size) {
+      not is_blocked(shop.listings, shop.picked, left, clicked)
     }
-  }
-}
+  } by {
+    pick_lists.just_the_picks_are_named(blockers, shop.rows)
+    prove every pick in shop.picked { pick.row < shop.rows.size }
+    prove every pick in shop.picked {
+      if blockers.has(pick) {
+        named.has(Choice { row: shop.rows[pick.row].name, value: pick.value })
+      }
+    }
 
-// Rows that show a combination always resolve to its item, so they can't stand for two.
-pub proof fn what_is_shown_is_the_item(shop: Picker, shown: View, listing: Listing) {
-  require is_right_view(shown, shop.rows, shop.listings, shop.picked, shop.locked)
-  require shop.listings.has(listing), shows(shown, listing)
+    prove every pick in shop.picked {
+      if left.has(pick.row) { shop.locked.has(pick.row) and not blockers.has(pick) }
+    }
 
-  claim shown.outcome
-    == if listing.is_available { :available(listing.item) } else { :sold_out(listing.item) }
-
-  prove every other in shop.listings {
-    if selection.is_possible(other, shop.listings, shop.picked) { other.values == listing.values }
-  }
-}
-
-// A row is never filled in while it offers another value that's compatible.
-pub proof fn automatic_choice_hides_nothing(shop: Picker, shown: View, row: Size, value: Text) {
-  require is_right_view(shown, shop.rows, shop.listings, shop.picked, shop.locked)
-  require row < shown.rows.size and shown.rows[row].selected == :automatic(value)
-
-  claim every option in shown.rows[row].options {
-    option.value == value or option.label != :compatible
-  }
-}
-
-// Whatever is picked, every value of every combination is there to be clicked.
-pub proof fn every_value_is_offered(shop: Picker, shown: View, listing: Listing, row: Size) {
-  require is_right_view(shown, shop.rows, shop.listings, shop.picked, shop.locked)
-  require shop.listings.has(listing), row < shown.rows.size
-
-  claim any option in shown.rows[row].options { option.value == listing.values[row] }
-
-  prove view.in_use(shop.rows[row].values, shop.listings, row).has(listing.values[row])
-}
-
-pub spec fn shows(shown: View, listing: Listing) -> Bool {
-  shown.rows.size == listing.values.size and every row, value in listing.values {
-    match shown.rows[row].selected {
-      :empty => false
-      :picked(chosen) | :automatic(chosen) => chosen == value
+    prove every pick in in_locked_rows(in_other_rows(shop.picked, clicked.row), left) {
+      in_locked_rows(in_other_rows(shop.picked, clicked.row), shop.locked).has(pick)
+        and not blockers.has(pick)
     }
   }
 }
