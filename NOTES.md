@@ -32,6 +32,7 @@
   locked picks in the way of a value or an item, and ranks alternatives and an item's combinations.
 - A sold-out value is a possibility only when the picks lead to nothing that's available. So a row
   with one available value and one that's sold out is filled in.
+- A blocked value's preview has no changes and the current outcome, and it rules nothing out.
 - Picking a value again makes it the newest pick. Picking an automatic choice makes it a real pick.
 - A pick that's given up is forgotten, and doesn't return when the conflict goes away.
 - Names, values and items are compared exactly, so "Red" and "red" are different values.
@@ -47,5 +48,5 @@
   that item. So opening it again after a change of stock may change the picks.
 - `set_available` changes every combination of an item, even one that was never in stock.
 - A saved session with an unknown name is refused for that, even if its picks conflict too. Of
-  several unknown names, the oldest such pick is named, or else the first such lock. No other call
-  promises which of several mistakes it reports.
+  several unknown names, the oldest such pick is named, or else the first such lock. Nothing
+  promises which of several mistakes in a catalog or a change of stock is reported.
