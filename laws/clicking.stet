@@ -55,6 +55,14 @@ fn click_labeled(edit shop: Picker, row: Size, value: Text, label: Label) {
   shop.pick(shop.rows[row].name, value)
   prove shop.picked.has(Pick { row, value })
   prove every pick in locked { shop.picked.has(pick) }
+
+  // Without this, the proof about dead ends takes a long search.
+  prove every listing in shop.listings {
+    if has_all(listing, shop.picked) {
+      Pick { row, value }.is_in(listing) and has_all(listing, locked)
+    }
+  }
+
   prove if every pick in others { shop.picked.has(pick) } {
     exists_with(shop.listings, :value(Pick { row, value }), others)
   } by {
