@@ -1,5 +1,5 @@
 import picker { Choice, Combination, NotFound, Picker, Row }
-import ./shop { mug, shirts, spelled }
+import ./shop { garment, mug, option, shirts, spelled }
 
 test "picks resolve the item in any order" {
   clicks = each("Size=M Color=Red Sleeve=Long", "Sleeve=Long Size=M Color=Red")
@@ -16,6 +16,44 @@ test "a conflicting pick stays, and costs the older of two picks" {
   expect spelled(shirts("Color=Red Sleeve=Short Size=L").picks()) == "Sleeve=Short Size=L"
   expect spelled(shirts("Color=Blue Sleeve=Short Size=L").picks()) == "Sleeve=Short Size=L"
   expect spelled(shirts("Sleeve=Short Color=Blue Size=L").picks()) == "Color=Blue Size=L"
+}
+
+// M, slim and red are picked. The closest green is sold out, and the other keeps none of those.
+fn two_greens(is_far_one_available: Bool) -> Picker {
+  rows = [
+    Row { name: "Size", values: ["S", "M"] },
+    Row { name: "Fit", values: ["slim", "loose"] },
+    Row { name: "Color", values: ["red", "green"] },
+  ]
+
+  var shop = Picker(rows, [
+    garment("M-slim-red"),
+    garment("S-loose-green", is_far_one_available),
+    garment("S-slim-green", is_available: false),
+  ])
+
+  shop.take_combination(["M", "slim", "red"])
+  shop
+}
+
+test "a click gives up more picks to reach a combination that's in stock" {
+  var shop = two_greens(is_far_one_available: true)
+  green = option(shop, "Color", "green")
+  expect green.label == :conflict
+  expect spelled(green.gives_up()) == "Size=M Fit=slim"
+  shop.pick("Color", "green")
+  expect spelled(shop.picks()) == "Color=green"
+  expect shop.outcome() == :available("S-loose-green")
+}
+
+test "a click on a value that's in stock nowhere goes to its closest combination" {
+  var shop = two_greens(is_far_one_available: false)
+  green = option(shop, "Color", "green")
+  expect green.label == :sold_out
+  expect spelled(green.gives_up()) == "Size=M"
+  shop.pick("Color", "green")
+  expect spelled(shop.picks()) == "Fit=slim Color=green"
+  expect shop.outcome() == :sold_out("S-slim-green")
 }
 
 test "picking a value again makes it the newest" {

@@ -48,7 +48,7 @@ pub fn jeans(steps: Str) -> Picker {
 }
 
 // A garment's item is its values with hyphens between them.
-fn garment(item: Str, is_available: Bool = true) -> Combination {
+pub fn garment(item: Str, is_available: Bool = true) -> Combination {
   Combination { item, values: item.split('-').map(word => Text(word)), is_available }
 }
 
