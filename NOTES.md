@@ -25,6 +25,8 @@
     just for the combinations that I named, by item or by values.
 14. A call that fails changes nothing.
 15. Nothing that's done to one copy changes another.
+16. No call is slower than at commit 6129daf, beyond noise, whatever share of the catalog is in
+    stock. That's judged by time, and not by a count of instructions.
 
 ## Other rules
 - When tied repairs each give up several picks, the newest pick that they disagree on is kept. So of

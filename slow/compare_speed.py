@@ -1,5 +1,5 @@
 #!/usr/bin/env python3
-"""Fails if a view or a click is slower in the working tree than at an earlier commit.
+"""Fails if any call is slower in the working tree than at an earlier commit.
 
 Run it by hand, with nothing else running: slow/compare_speed.py [COMMIT]
 
@@ -18,14 +18,14 @@ from math import exp, log, sqrt
 from pathlib import Path
 from statistics import mean, stdev
 
-BASELINE = "6129daf"
+BASELINE = "6129daf"  # NOTES.md says that no call may be slower than here.
 ALLOWED = 0.06  # A step may take this much longer before it counts as slower.
 TURNS_IN_A_ROUND = 10
 FEWEST_TURNS = 30
 MOST_TURNS = 200
 
 # Each is the number of rows, of combinations, and of those in 1,000 that are in stock.
-CATALOGS = [(6, 100_000, stock) for stock in (1000, 700, 1, 0)] + [(4, 2000, 700)]
+CATALOGS = [(6, 100_000, stock) for stock in (1000, 700, 300, 1, 0)] + [(4, 2000, 700)]
 
 PROJECT = Path(__file__).resolve().parent.parent
 TIMER = "slow/time_calls.stet"

@@ -1,8 +1,8 @@
-// Times views and clicks on one random catalog. compare_speed.py builds this against two versions
-// of the package, so it uses only public names.
+// Times each call on one random catalog. compare_speed.py builds this against two versions of the
+// package, so it uses only public names.
 
 import io
-import picker { Combination, Picker, Row }
+import picker { Choice, Combination, Picker, Row }
 import random
 
 const values_in_a_row = 10
@@ -18,13 +18,20 @@ fn main() {
 
   // A small catalog's calls are repeated, so that they're long enough to time.
   timer = Timer { repeats: 100_000.ceil_div(count) }
+  timer.time("new", () => { _ = Picker(rows, combinations) })
   var shop = Picker(rows, combinations)
   timer.time("view, no picks", () => { _ = shop.view() })
   shop.open_item(combinations[0].item)
-  for lock_count in [0, row_count] {
+  for lock_count in [0, 1, row_count] {
     for row in rows[..lock_count] { shop.lock(row.name) }
     time_screen(timer, shop, rows[2], "{lock_count} locked")
   }
+
+  last = combinations[count - 1]
+  for row in rows { shop.unlock(row.name) }
+  time_other_calls(timer, shop, rows, last)
+  time_stock(timer, shop, combinations)
+  time_shared_item(timer, rows, combinations)
 }
 
 fn time_screen(timer: Timer, shop: Picker, clicked: Row, state: Str) {
@@ -34,6 +41,39 @@ fn time_screen(timer: Timer, shop: Picker, clicked: Row, state: Str) {
       var own = copy shop
       own.pick(clicked.name, value) catch picker.Blocked(_) {}
     }
+  })
+}
+
+fn time_other_calls(timer: Timer, shop: Picker, rows: [Row], last: Combination) {
+  picks = List.filled_by(rows.size, at => Choice { row: rows[at].name, value: last.values[at] })
+  timer.time("rules_out", () => { _ = shop.rules_out(picks[2].row, picks[2].value) })
+  timer.time("outcome", () => { _ = shop.outcome() })
+  timer.time("ten alternatives", () => { _ = shop.alternatives(10) })
+  timer.time("restored", () => { _ = shop.restored(picks, []) })
+  timer.time_on_copy("open an item", shop, (edit own) => own.open_item(last.item))
+  timer.time_on_copy("take a combination", shop, (edit own) => {
+    own.take_combination(last.values) catch :sold_out(_) {}
+  })
+}
+
+fn time_stock(timer: Timer, shop: Picker, combinations: [Combination]) {
+  items = combinations.map(combination => combination.item)
+  all = combinations.map(combination => combination.values)
+  timer.time_on_copy("sell out by item", shop, (edit own) => own.set_available(items, false))
+  timer.time_on_copy("restock by values", shop, (edit own) => {
+    own.set_combinations_available(all, true)
+  })
+}
+
+// Opening has the most to rank when all but one of the combinations are the same item.
+fn time_shared_item(timer: Timer, rows: [Row], combinations: [Combination]) {
+  others = combinations[1..].map(combination => Combination { ..combination, item: "shared" })
+  var shop = Picker(rows, [combinations[0]] + others)
+  shop.open_item(combinations[0].item)
+  timer.time_on_copy("open a shared item", shop, (edit own) => own.open_item("shared"))
+  for row in rows { shop.lock(row.name) }
+  timer.time_on_copy("open a blocked item", shop, (edit own) => {
+    own.open_item("shared") catch picker.Blocked(_) {}
   })
 }
 
@@ -47,6 +87,13 @@ fn Timer.time<E>(self, step: Str, work: fn() fails E) fails E {
     for _ in 0..@repeats { work() }
     Console.print("{(Clock.monotonic() - start).micros()}")
   }
+}
+
+fn Timer.time_on_copy<E>(self, step: Str, shop: Picker, work: fn(edit Picker) fails E) fails E {
+  @time(step, () => {
+    var own = copy shop
+    work(edit own)
+  })
 }
 
 // Waits for a line of input, which is "run" or "next".
