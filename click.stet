@@ -5,7 +5,8 @@ import ./pick_lists {
   Locks, Pick, has_all, in_locked_rows, in_other_rows, is_one_per_row, kept_by, lost_by, matches,
   missing_from, only_locked, shared_with,
 }
-import ./ranking { Goal, exists_with, find_best, is_best }
+import ./ranking { exists_with, find_best, is_best }
+import ./selection { prefer_available }
 
 // What a value means together with the picks in the other rows:
 // - `compatible`: they lead to an available combination.
@@ -38,16 +39,29 @@ pub fn click(offers: [Listing], picks: [Pick], locks: Locks, clicked: Pick) -> C
   }
 
   locked = only_locked(others, locks)
-  goal = Goal.value(clicked)
-  best = find_best(offers, goal, locked, others) else {
-    nearest = find_best(offers, goal, [], locked) else never
-    return Click { label: :blocked, picks, blocked_by: missing_from(offers[nearest], locked) }
+  best = best_offer(offers.filter(offer => matches(offer, locked)), others) else {
+    nearest = best_offer(offers, locked) else never
+    return Click { label: :blocked, picks, blocked_by: missing_from(nearest, locked) }
   }
 
+  prove offers.has(best) and is_best(best, offers, :value(clicked), locked, others)
   Click {
-    label: if offers[best].is_available { :conflict } else { :sold_out },
-    picks: shared_with(offers[best], others) + [clicked],
+    label: if best.is_available { :conflict } else { :sold_out },
+    picks: shared_with(best, others) + [clicked],
   }
+}
+
+// Reading an offer's values is the slow part. So this doesn't look for the clicked value again, and
+// only compares offers that are sold out if none is available.
+fn best_offer(offers: [Listing], wanted: [Pick]) -> Listing? {
+  claim if result is some(best) {
+    offers.has(best) and is_best(best, offers, :anything, [], wanted)
+  } else {
+    offers.is_empty()
+  }
+
+  rivals = prefer_available(offers)
+  rivals[try find_best(rivals, :anything, [], wanted)]
 }
 
 // The claims are written in terms of these definitions, which are never compiled.

@@ -7,12 +7,14 @@
 import ./catalog { Listing }
 import ./pick_lists { Pick, has_all, matches }
 
-// What the person asked for.
-pub type Goal = value(Pick) | item(Text)
+// What the person asked for. A click's offers all have its value, so it searches them for
+// `anything`, which is proved to come to the same.
+pub type Goal = value(Pick) | item(Text) | anything
 
 // Of the listings that meet the goal and have the `staying` picks, returns the position of the one
-// that's best for the `wanted` picks, and the earliest in a tie. It's inline so that each caller
-// gets a loop for its own kind of goal.
+// that's best for the `wanted` picks, and the earliest in a tie. It reads each listing once, since
+// a large catalog's time goes on waiting for memory. It's inline so that each caller gets a loop
+// for its own kind of goal.
 pub inline fn find_best(listings: [Listing], goal: Goal, staying: [Pick], wanted: [Pick]) -> Size? {
   claim if result is some(at) {
     is_first_best(at, listings, goal, staying, wanted)
@@ -20,48 +22,40 @@ pub inline fn find_best(listings: [Listing], goal: Goal, staying: [Pick], wanted
     not exists_with(listings, goal, staying)
   }
 
-  // Comparing is the slow part, so those that are sold out wait until they're known to matter.
-  var best: Size? = none, sold_out = List<Size>()
+  var best: Size? = none
   for at, listing in listings {
-    invariant is_first_closest(
-      best,
-      candidates(listings, goal, staying, true, at),
-      listings,
-      wanted,
-    )
-    invariant sold_out == candidates(listings, goal, staying, false, at)
+    // `best` is the best so far.
+    invariant if best is some(earlier) {
+      is_first_best(earlier, listings[..at], goal, staying, wanted)
+    } else {
+      not exists_with(listings[..at], goal, staying)
+    }
 
     if not matches(listing, staying) or not goal.is_met_by(listing) { continue }
-    if listing.is_available {
-      best = closer_of(best, at, listings, wanted)
-    } else {
-      sold_out.push(at)
+    if best is some(earlier) {
+      if not is_better(listing, listings[earlier], wanted) { continue }
+      proof beats_the_rest(listing, listings[earlier], listings, wanted)
     }
-  }
 
-  if best is not none { return best }
-  for done, at in sold_out {
-    invariant is_first_closest(best, sold_out[..done], listings, wanted)
-
-    best = closer_of(best, at, listings, wanted)
+    best = at
   }
 
   best
-}
-
-// Returns the position of the closer listing, which is the best so far in a tie.
-inline fn closer_of(best: Size?, next: Size, listings: [Listing], wanted: [Pick]) -> Size {
-  earlier = best else return next
-  if not is_closer(listings[next], listings[earlier], wanted) { return earlier }
-  proof beats_the_rest(listings[next], listings[earlier], listings, wanted)
-  next
 }
 
 inline fn Goal.is_met_by(self, listing: Listing) -> Bool {
   match self {
     :value(pick) => pick.is_in(listing)
     :item(item) => listing.item == item
+    :anything => true
   }
+}
+
+fn is_better(a: Listing, b: Listing, wanted: [Pick]) -> Bool {
+  claim if result { is_as_good(a, b, wanted) }
+  claim result != is_as_good(b, a, wanted)
+
+  if a.is_available == b.is_available { is_closer(a, b, wanted) } else { a.is_available }
 }
 
 // The closer listing keeps more picks, or in a tie, the newest one that they disagree on.
@@ -83,6 +77,7 @@ pub spec fn is_candidate(listing: Listing, goal: Goal, staying: [Pick]) -> Bool 
   has_all(listing, staying) and match goal {
     :value(pick) => pick.is_in(listing)
     :item(item) => listing.item == item
+    :anything => true
   }
 }
 
@@ -117,33 +112,6 @@ pub spec fn is_first_best(
         not is_as_good(listings[earlier], listings[at], wanted)
       }
     }
-}
-
-// The positions of the candidates with this stock, among the first `count` listings.
-spec fn candidates(
-  listings: [Listing],
-  goal: Goal,
-  staying: [Pick],
-  is_available: Bool,
-  count: Int,
-) -> [Int] {
-  range_list(0, count).filter(at => {
-    listings[at].is_available == is_available and is_candidate(listings[at], goal, staying)
-  })
-}
-
-// Of these positions, `found` is the earliest of the closest, or else there are none.
-spec fn is_first_closest(
-  found: Size?,
-  positions: [Int],
-  listings: [Listing],
-  wanted: [Pick],
-) -> Bool {
-  at = found else return positions.size == 0
-  positions.has(at) and every other in positions {
-    is_as_close(listings[at], listings[other], wanted)
-      and (other >= at or not is_as_close(listings[other], listings[at], wanted))
-  }
 }
 
 pub spec fn is_as_good(a: Listing, b: Listing, wanted: [Pick]) -> Bool {
@@ -182,13 +150,13 @@ pub proof fn closeness_is_transitive(a: Listing, b: Listing, c: Listing, picks: 
   claim is_as_close(a, c, picks)
 }
 
-// A listing that's closer than the best so far is closer than all that it was as close as.
+// A listing that's better than the best so far is better than all that it was as good as.
 proof fn beats_the_rest(next: Listing, best: Listing, listings: [Listing], wanted: [Pick]) {
-  require is_as_close(next, best, wanted), not is_as_close(best, next, wanted)
+  require is_as_good(next, best, wanted), not is_as_good(best, next, wanted)
 
   claim every rival in listings {
-    if is_as_close(best, rival, wanted) {
-      is_as_close(next, rival, wanted) and not is_as_close(rival, next, wanted)
+    if is_as_good(best, rival, wanted) {
+      is_as_good(next, rival, wanted) and not is_as_good(rival, next, wanted)
     }
   } by {
     if is_as_close(best, rival, wanted) and is_as_close(rival, next, wanted) {

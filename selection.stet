@@ -41,7 +41,7 @@ pub fn select(listings: [Listing], row_count: Size, picks: [Pick]) -> Selection 
 }
 
 // Returns the listings that are available, or all of them if none is.
-fn prefer_available(listings: [Listing]) -> List<Listing> {
+pub fn prefer_available(listings: [Listing]) -> List<Listing> {
   claim result.is_empty() == listings.is_empty()
   claim every listing in result { listings.has(listing) }
 
