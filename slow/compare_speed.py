@@ -4,8 +4,9 @@
 Run it by hand, with nothing else running: slow/compare_speed.py [COMMIT]
 
 It builds time_calls.stet against both versions. They take turns at each step, in a shuffled order,
-so that a busy spell slows both. A step gets more turns until noise can't decide its verdict, or the
-turns run out. It goes by time, since a count of instructions can't see a wait for memory.
+so that a busy spell slows both. A step gets more rounds of turns until noise can't decide its
+verdict, or the rounds run out. It goes by time, since a count of instructions can't see a wait for
+memory.
 """
 
 import os
@@ -20,9 +21,9 @@ from statistics import mean, stdev
 
 BASELINE = "6129daf"  # NOTES.md says that no call may be slower than here.
 ALLOWED = 0.06  # A step may take this much longer before it counts as slower.
-TURNS_IN_A_ROUND = 10
-FEWEST_TURNS = 30
-MOST_TURNS = 200
+TURNS_IN_A_ROUND = 5
+FEWEST_ROUNDS = 8
+MOST_ROUNDS = 60
 
 # Each is the number of rows, of combinations, and of those in 1,000 that are in stock.
 CATALOGS = [(6, 100_000, stock) for stock in (1000, 700, 300, 1, 0)] + [(4, 2000, 700)]
@@ -37,23 +38,27 @@ class Step:
     def __init__(self):
         self.times = {"then": [], "now": []}
 
-    def turns(self):
-        return len(self.times["now"])
+    def rounds(self):
+        return len(self.times["now"]) // TURNS_IN_A_ROUND
 
     def change(self):
         """Returns how much longer the step takes now, and how far out noise could put that."""
         logs = [log(now / then) for then, now in zip(self.times["then"], self.times["now"])]
-        return exp(mean(logs)) - 1, 2 * stdev(logs) / sqrt(len(logs))
+
+        # A warmer cache can favor one version for a whole round, so each round is one sample.
+        starts = range(0, len(logs), TURNS_IN_A_ROUND)
+        samples = [mean(logs[start : start + TURNS_IN_A_ROUND]) for start in starts]
+        return exp(mean(samples)) - 1, 2 * stdev(samples) / sqrt(len(samples))
 
     def is_slower(self):
         return self.change()[0] > ALLOWED
 
     def needs_turns(self):
-        if self.turns() < FEWEST_TURNS:
+        if self.rounds() < FEWEST_ROUNDS:
             return True
 
         change, noise = self.change()
-        return abs(change - ALLOWED) < noise and self.turns() < MOST_TURNS
+        return abs(change - ALLOWED) < noise and self.rounds() < MOST_ROUNDS
 
 
 def run(*command, cwd=PROJECT):
@@ -109,12 +114,12 @@ def compare(programs, catalog):
         play_round(programs, catalog, steps)
 
     print("{} rows, {:,} combinations, {:,} in 1,000 in stock".format(*catalog))
-    print(f"{'turns':>30}{'best then':>11}{'best now':>11}  mean change")
+    print(f"{'rounds':>30}{'best then':>11}{'best now':>11}  mean change")
     for name, step in steps.items():
         bests = "".join(f"{min(times):8.1f} ms" for times in step.times.values())
         change = "{:+8.0%} ±{:.0%}".format(*step.change())
         verdict = "  slower" if step.is_slower() else ""
-        print(f"  {name:22}{step.turns():6}{bests}{change}{verdict}", flush=True)
+        print(f"  {name:22}{step.rounds():6}{bests}{change}{verdict}", flush=True)
 
     return sum(step.is_slower() for step in steps.values())
 
