@@ -143,3 +143,5 @@ all about `alternatives`, and include that it doesn't panic or run forever.
 - Errors have the right wording, and the demo draws the right page.
 - Speed is checked loosely. On a large catalog no step may take ten seconds, nor restocking a
   second. Ten alternatives, opening an item and 1,000 copies may each take no longer than a view.
+- A check that's run by hand, slow/compare_speed.py, compares the time of each call that reads the
+  catalog with an earlier version's, with all, some and none of it in stock.
